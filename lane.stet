@@ -12,6 +12,8 @@ pub fn Rank.of(priority: Int, arrival: Int) -> Rank {
   Rank { inverted_priority: -1 - priority, arrival }  // Plain negation overflows at the least Int.
 }
 
+pub fn Rank.priority(self) -> Int { -1 - @inverted_priority }
+
 // A host's best item, and the time from which the host may be visited.
 pub data Offer { rank: Rank, ready_at: MonotonicTime }
 

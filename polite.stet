@@ -1,8 +1,108 @@
 // A queue that serves important items first, while spacing visits to each host and to hosts that
 // share a machine.
+//
+// It never reads the clock or waits. Pass it the time, and it says what to do.
 
 pub module
 
+import ./lane { Lane, Offer, Rank }
+import ./ledger { Ledger }
 import ./policy
 
 pub type Policy = policy.Policy
+pub type Ticket = ledger.Ticket
+pub type FinishError = ledger.FinishError
+
+// Permission to visit a host for one item. Give its ticket to `finish`, however the visit goes.
+pub data Visit<Item: Owned> { host: Text, item: Item, priority: Int, ticket: Ticket }
+
+// What to do next. Any call that changes the frontier may change this, so ask again after one.
+pub type Next<Item: Owned> =
+  | visit(Visit<Item>)  // Make this visit now.
+  | wait_until(MonotonicTime)  // Nothing is ready until this time.
+  | busy  // Visits are open, and nothing will be ready until one of them is finished.
+  | done  // No item is waiting, and no visit is open.
+
+type Entry<Item: Owned> { rank: Rank, item: Item }
+
+pub type Frontier<Item: Owned> {
+  // A host's position in this map is its id everywhere else.
+  host_names: Map<Text, ()> = Map(),
+  backlogs: List<Heap<Entry<Item>>> = [],
+  ledger: Ledger,
+  lane: Lane = Lane.new(),
+  arrivals: Int = 0,
+  pub readonly size: Int = 0,  // The number of items that are waiting.
+}
+
+pub fn Frontier.new(policy: Policy = Policy {}) -> Frontier<Item> {
+  Frontier { ledger: Ledger.new(policy) }
+}
+
+// Adds an item for a host. Higher priorities go first, and equal ones go in the order added.
+pub fn Frontier.add(edit self, host: Str, take item: Item, priority: Int = 0) {
+  id = @host_id(host)
+  @backlogs[id].push(Entry { rank: Rank.of(priority, @arrivals), item }, goes_before)
+  @arrivals += 1
+  @size += 1
+  @update_offer(id)
+}
+
+// Releases the best item that may be visited now, or else says what to wait for. A time that's
+// earlier than one from a previous call counts as that later one.
+pub fn Frontier.next(edit self, now: MonotonicTime) -> Next<Item> {
+  @lane.advance(now)
+  if @lane.best() is some(choice) { return :visit(@release(choice.host)) }
+  if @lane.wakes_at() is some(time) { return :wait_until(time) }
+  if @open_visits() > 0 { :busy } else { :done }
+}
+
+// Reports that a visit has ended, and how long it took. `pause` is a wait that the host asked for,
+// as with Retry-After. If this fails, nothing has changed.
+pub fn Frontier.finish(
+  edit self,
+  ticket: Ticket,
+  ended: MonotonicTime,
+  took: Duration,
+  pause: Duration = 0s,
+) fails FinishError {
+  @ledger.finish(ticket, ended, took, pause)
+  @update_offer(ticket.host)
+}
+
+// Returns the number of visits that have been released and not yet finished.
+pub fn Frontier.open_visits(self) -> Int { @ledger.open_visits }
+
+fn Frontier.release(edit self, host: Size) -> Visit<Item> {
+  ticket = @ledger.start(host, @lane.now)
+  Entry { rank, item } = @backlogs[host].pop(goes_before) else panic("an offer has an item")
+  @size -= 1
+  @update_offer(host)
+  Visit { host: @host_names.key_at(host), item, priority: rank.priority(), ticket }
+}
+
+fn Frontier.update_offer(edit self, host: Size) { @lane.set_offer(host, @offer(host)) }
+
+fn Frontier.offer(self, host: Size) -> Offer? {
+  Offer { rank: (try @backlogs[host].peek()).rank, ready_at: try @ledger.host_ready_at(host) }
+}
+
+// Returns a host's id, and adds the host if it's new.
+fn Frontier.host_id(edit self, name: Str) -> Size {
+  id = @host_names.position_or_insert(canonical(name), ())
+  if id == @backlogs.size {
+    @backlogs.push(Heap())
+    _ = @ledger.add_host()
+  }
+
+  id
+}
+
+// DNS ignores case and a final dot, so such spellings mustn't get a visit each.
+fn canonical(name: Str) -> Text {
+  var key = name.lower_ascii()
+  while key.ends_with(".") { _ = key.pop() }
+  key
+}
+
+fn goes_before<Item: Owned>(a: Entry<Item>, b: Entry<Item>) -> Bool { a.rank < b.rank }
