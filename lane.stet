@@ -1,4 +1,5 @@
-// Lines up the hosts that have work: those that are ready by rank, and the others by time.
+// Lines up one machine's hosts: those that are ready by rank, and the others by time. A lane opens
+// and closes as a whole, so a machine's rest costs the same however many hosts it has.
 
 import ./keyed_queue { KeyedQueue }
 
@@ -23,6 +24,7 @@ pub data Choice { host: Size, rank: Rank }
 
 pub type Lane {
   pub readonly now: MonotonicTime,
+  pub opens_at: MonotonicTime? = MonotonicTime.distant_past(),  // None while the machine is full.
   ready: KeyedQueue<Offer>,
   resting: KeyedQueue<(MonotonicTime, Rank)>,
 }
@@ -54,9 +56,14 @@ pub fn Lane.advance(edit self, now: MonotonicTime) {
 
 // Returns the best host that may be visited at the lane's time.
 pub fn Lane.best(self) -> Choice? {
+  if (try @opens_at) > @now { return none }
   front = try @ready.front()
   Choice { host: front.id, rank: front.key.rank }
 }
 
 // Returns the next time at which another host may be visited.
-pub fn Lane.wakes_at(self) -> MonotonicTime? { (try @resting.front()).key.0 }
+pub fn Lane.wakes_at(self) -> MonotonicTime? {
+  opens_at = try @opens_at
+  if opens_at > @now and @ready.front() is not none { return opens_at }
+  max(opens_at, (try @resting.front()).key.0)
+}

@@ -5,9 +5,10 @@
 
 pub module
 
-import ./lane { Lane, Offer, Rank }
+import ./lane { Offer, Rank }
 import ./ledger { Ledger }
 import ./policy
+import ./schedule { Schedule }
 
 pub type Policy = policy.Policy
 pub type Ticket = ledger.Ticket
@@ -30,13 +31,15 @@ pub type Frontier<Item: Owned> {
   host_names: Map<Text, ()> = Map(),
   backlogs: List<Heap<Entry<Item>>> = [],
   ledger: Ledger,
-  lane: Lane = Lane.new(),
+  schedule: Schedule,
   arrivals: Int = 0,
   pub readonly size: Int = 0,  // The number of items that are waiting.
 }
 
 pub fn Frontier.new(policy: Policy = Policy {}) -> Frontier<Item> {
-  Frontier { ledger: Ledger.new(policy) }
+  var schedule = Schedule.new()
+  schedule.add_lane()
+  Frontier { ledger: Ledger.new(policy), schedule }
 }
 
 // Adds an item for a host. Higher priorities go first, and equal ones go in the order added.
@@ -51,9 +54,9 @@ pub fn Frontier.add(edit self, host: Str, take item: Item, priority: Int = 0) {
 // Releases the best item that may be visited now, or else says what to wait for. A time that's
 // earlier than one from a previous call counts as that later one.
 pub fn Frontier.next(edit self, now: MonotonicTime) -> Next<Item> {
-  @lane.advance(now)
-  if @lane.best() is some(choice) { return :visit(@release(choice.host)) }
-  if @lane.wakes_at() is some(time) { return :wait_until(time) }
+  @schedule.advance(now)
+  if @schedule.best() is some(choice) { return :visit(@release(choice.host)) }
+  if @schedule.wakes_at() is some(time) { return :wait_until(time) }
   if @open_visits() > 0 { :busy } else { :done }
 }
 
@@ -74,14 +77,14 @@ pub fn Frontier.finish(
 pub fn Frontier.open_visits(self) -> Int { @ledger.open_visits }
 
 fn Frontier.release(edit self, host: Size) -> Visit<Item> {
-  ticket = @ledger.start(host, @lane.now)
+  ticket = @ledger.start(host, @schedule.now)
   Entry { rank, item } = @backlogs[host].pop(goes_before) else panic("an offer has an item")
   @size -= 1
   @update_offer(host)
   Visit { host: @host_names.key_at(host), item, priority: rank.priority(), ticket }
 }
 
-fn Frontier.update_offer(edit self, host: Size) { @lane.set_offer(host, @offer(host)) }
+fn Frontier.update_offer(edit self, host: Size) { @schedule.set_offer(0, host, @offer(host)) }
 
 fn Frontier.offer(self, host: Size) -> Offer? {
   Offer { rank: (try @backlogs[host].peek()).rank, ready_at: try @ledger.host_ready_at(host) }
