@@ -1,9 +1,16 @@
 // The settings that say how gently hosts are treated.
 
+// The limits that a machine's hosts share, on top of each one's own rest.
+pub data MachineLimits {
+  max_open: Int = 1,   // The most visits that may be open at once.
+  gap: Duration = 1s,  // No visit starts until this long after another has started or ended.
+} where max_open >= 1 and gap >= 0s
+
 pub data Policy {
-  min_rest: Duration = 1s,     // The shortest rest after any visit.
-  rest_factor: Int = 10,       // A host rests this many times as long as its last visit took.
+  min_rest: Duration = 1s,  // The shortest rest after any visit.
+  rest_factor: Int = 10,  // A host rests this many times as long as its last visit took.
   max_rest: Duration? = none,  // Limits the rest after a slow visit, but not a requested pause.
+  machine_limits: MachineLimits = MachineLimits {},  // For a machine that has none of its own.
 } where min_rest >= 0s and rest_factor >= 0 and (max_rest else min_rest) >= min_rest
 
 // Returns how long a host rests after a visit, given the pause that it asked for.

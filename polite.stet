@@ -11,6 +11,7 @@ import ./policy
 import ./schedule { Schedule }
 
 pub type Policy = policy.Policy
+pub type MachineLimits = policy.MachineLimits
 pub type Ticket = ledger.Ticket
 pub type FinishError = ledger.FinishError
 
@@ -29,6 +30,7 @@ type Entry<Item: Owned> { rank: Rank, item: Item }
 pub type Frontier<Item: Owned> {
   // A host's position in this map is its id everywhere else.
   host_names: Map<Text, ()> = Map(),
+  machine_ids: Map<Text, Size> = Map(),
   backlogs: List<Heap<Entry<Item>>> = [],
   ledger: Ledger,
   schedule: Schedule,
@@ -38,7 +40,7 @@ pub type Frontier<Item: Owned> {
 
 pub fn Frontier.new(policy: Policy = Policy {}) -> Frontier<Item> {
   var schedule = Schedule.new()
-  schedule.add_lane()
+  schedule.add_lane()  // For the hosts whose machine is unknown.
   Frontier { ledger: Ledger.new(policy), schedule }
 }
 
@@ -69,8 +71,28 @@ pub fn Frontier.finish(
   took: Duration,
   pause: Duration = 0s,
 ) fails FinishError {
-  @ledger.finish(ticket, ended, took, pause)
+  machines = @ledger.finish(ticket, ended, took, pause)
+  for machine in machines { @update_lane(machine) }
   @update_offer(ticket.host)
+}
+
+// States which machine a host is on, by any name that its hosts have in common, such as an IP
+// address. The host's open or last visit counts against that machine from now on.
+pub fn Frontier.set_machine(edit self, host: Str, machine: Str) {
+  id = @host_id(host)
+  machine_id = @machine_id(machine)
+  @schedule.set_offer(@ledger.machine_of(id), id, none)
+  @ledger.set_machine(id, machine_id)
+  @update_lane(machine_id)
+  @update_offer(id)
+}
+
+// Gives a machine its own limits in place of the policy's. They apply at once, even to a gap that
+// has begun.
+pub fn Frontier.set_machine_limits(edit self, machine: Str, limits: MachineLimits) {
+  id = @machine_id(machine)
+  @ledger.set_limits(id, limits)
+  @update_lane(id)
 }
 
 // Returns the number of visits that have been released and not yet finished.
@@ -80,11 +102,18 @@ fn Frontier.release(edit self, host: Size) -> Visit<Item> {
   ticket = @ledger.start(host, @schedule.now)
   Entry { rank, item } = @backlogs[host].pop(goes_before) else panic("an offer has an item")
   @size -= 1
+  @update_lane(@ledger.machine_of(host))
   @update_offer(host)
   Visit { host: @host_names.key_at(host), item, priority: rank.priority(), ticket }
 }
 
-fn Frontier.update_offer(edit self, host: Size) { @schedule.set_offer(0, host, @offer(host)) }
+fn Frontier.update_offer(edit self, host: Size) {
+  @schedule.set_offer(@ledger.machine_of(host), host, @offer(host))
+}
+
+fn Frontier.update_lane(edit self, machine: Size) {
+  @schedule.set_opens_at(machine, @ledger.machine_ready_at(machine))
+}
 
 fn Frontier.offer(self, host: Size) -> Offer? {
   Offer { rank: (try @backlogs[host].peek()).rank, ready_at: try @ledger.host_ready_at(host) }
@@ -98,6 +127,17 @@ fn Frontier.host_id(edit self, name: Str) -> Size {
     _ = @ledger.add_host()
   }
 
+  id
+}
+
+// Returns a machine's id, and adds the machine if it's new.
+fn Frontier.machine_id(edit self, name: Str) -> Size {
+  key = canonical(name)
+  if @machine_ids.get(key) is some(id) { return id }
+
+  id = @ledger.add_machine()
+  @schedule.add_lane()
+  @machine_ids[key] = id
   id
 }
 

@@ -84,3 +84,64 @@ test "a ticket for a host that this frontier has never seen is refused" {
   other.add("a", "one")
   expect frontier.finish(expect_visit(edit other, 0s, "one"), at(0s), 0s) fails :not_open
 }
+
+// Each host has one item, which is its own name.
+fn frontier_of(hosts: [Str]) -> Frontier<Text> {
+  var frontier = Frontier<Text>.new(Policy { machine_limits: MachineLimits { gap: 3s } })
+  for host in hosts { frontier.add(host, host) }
+  frontier
+}
+
+test "hosts on one machine take turns, and don't hold up others" {
+  var frontier = frontier_of(["a", "b", "c"])
+  for host in ["a", "b"] { frontier.set_machine(host, "shared") }
+  first = expect_visit(edit frontier, 0s, "a")
+  _ = expect_visit(edit frontier, 0s, "c")
+  expect frontier.next(at(1m)) is :busy
+
+  frontier.finish(first, at(1m), 1m, pause: 1h)
+  expect frontier.next(at(1m)) == :wait_until(at(1m + 3s))
+  _ = expect_visit(edit frontier, 1m + 3s, "b")
+}
+
+test "visits that were open before their hosts were grouped all have to end" {
+  var frontier = frontier_of(["a", "b", "c"])
+  first = expect_visit(edit frontier, 0s, "a")
+  second = expect_visit(edit frontier, 0s, "b")
+  for host in ["a", "b", "c"] { frontier.set_machine(host, "shared") }
+  frontier.finish(first, at(10s), 0s)
+  expect frontier.next(at(20s)) is :busy
+
+  frontier.finish(second, at(20s), 0s)
+  expect frontier.next(at(20s)) == :wait_until(at(23s))
+}
+
+test "a visit that ended before its host was grouped starts the machine's gap" {
+  var frontier = frontier_of(["a", "b"])
+  frontier.finish(expect_visit(edit frontier, 0s, "a"), at(1s), 1s)
+  for host in ["b", "a"] { frontier.set_machine(host, "shared") }
+  expect frontier.next(at(2s)) == :wait_until(at(4s))
+}
+
+test "a host that moves during a visit holds both machines until it ends" {
+  var frontier = frontier_of(["mover", "a", "b"])
+  for host in ["mover", "a"] { frontier.set_machine(host, "old") }
+  frontier.set_machine("b", "new")
+  ticket = expect_visit(edit frontier, 0s, "mover")
+  for machine in ["new", "old", "new"] { frontier.set_machine("mover", machine) }
+  expect frontier.next(at(1m)) is :busy
+
+  frontier.finish(ticket, at(1m), 0s)
+  expect frontier.next(at(1m)) == :wait_until(at(1m + 3s))
+  for item in ["a", "b"] { _ = expect_visit(edit frontier, 1m + 3s, item) }
+}
+
+test "a machine's own limits allow several visits, whose starts are still spaced" {
+  var frontier = frontier_of(["a", "b", "c"])
+  frontier.set_machine_limits("large", MachineLimits { max_open: 2, gap: 100ms })
+  for host in ["a", "b", "c"] { frontier.set_machine(host, "large") }
+  _ = expect_visit(edit frontier, 0s, "a")
+  expect frontier.next(at(0s)) == :wait_until(at(100ms))
+  _ = expect_visit(edit frontier, 100ms, "b")
+  expect frontier.next(at(1h)) is :busy
+}
