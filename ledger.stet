@@ -28,7 +28,12 @@ type OpenVisit { serial: Int, started: MonotonicTime, machines: List<Size> }
 
 type Rest { from: MonotonicTime, length: Duration }
 type Activity = unvisited | visiting(OpenVisit) | resting(Rest)
-type Host { activity: Activity = :unvisited, machine: Size = unknown_machine }
+
+type Host {
+  activity: Activity = :unvisited,
+  machine: Size = unknown_machine,
+  crawl_delay: Duration = 0s,
+}
 
 type Machine {
   limits: MachineLimits?,
@@ -74,6 +79,10 @@ pub fn Ledger.set_limits(edit self, machine: Size, limits: MachineLimits) {
   @machines[machine].limits = limits
 }
 
+pub fn Ledger.set_crawl_delay(edit self, host: Size, delay: Duration) {
+  @hosts[host].crawl_delay = delay
+}
+
 pub fn Ledger.machine_of(self, host: Size) -> Size { @hosts[host].machine }
 
 // Puts a host on a machine, and counts the host's open or last visit against that machine.
@@ -102,7 +111,7 @@ pub fn Ledger.host_ready_at(self, host: Size) -> MonotonicTime? {
   match @hosts[host].activity {
     :unvisited => MonotonicTime.distant_past()
     :visiting(_) => none
-    :resting(rest) => rest.from + rest.length
+    :resting(rest) => rest.from + max(rest.length, @hosts[host].crawl_delay)
   }
 }
 

@@ -95,6 +95,14 @@ pub fn Frontier.set_machine_limits(edit self, machine: Str, limits: MachineLimit
   @update_lane(id)
 }
 
+// Sets a pause that a host has asked for after every visit, as with Crawl-delay in robots.txt. It
+// replaces any earlier one, and applies at once, even to a rest that has begun.
+pub fn Frontier.set_crawl_delay(edit self, host: Str, delay: Duration) {
+  id = @host_id(host)
+  @ledger.set_crawl_delay(id, delay)
+  @update_offer(id)
+}
+
 // Returns the number of visits that have been released and not yet finished.
 pub fn Frontier.open_visits(self) -> Int { @ledger.open_visits }
 

@@ -145,3 +145,16 @@ test "a machine's own limits allow several visits, whose starts are still spaced
   _ = expect_visit(edit frontier, 100ms, "b")
   expect frontier.next(at(1h)) is :busy
 }
+
+test "a crawl delay applies to a rest that has begun, and dropping it keeps a requested pause" {
+  var frontier = frontier_of(["a", "a"])
+  frontier.finish(expect_visit(edit frontier, 0s, "a"), at(1s), 0s, pause: 5s)
+  frontier.set_crawl_delay("a", 30s)
+  expect frontier.next(at(10s)) == :wait_until(at(31s))
+
+  frontier.set_crawl_delay("a", 0s)
+  frontier.finish(expect_visit(edit frontier, 10s, "a"), at(10s), 0s, pause: 5s)
+  frontier.add("a", "last")
+  frontier.set_crawl_delay("a", 0s)
+  expect frontier.next(at(10s)) == :wait_until(at(15s))
+}
