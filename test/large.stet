@@ -1,0 +1,63 @@
+// Empties large frontiers of several shapes, and prints how long each took. A step whose cost grew
+// with the number of hosts would make one of them take hours.
+
+import polite { Frontier, Ticket }
+import random
+
+const max_in_flight = 64
+
+data Shape { items: Size, hosts: Size, machines: Size }
+data Miscounted { added: Int, visited: Int }
+
+fn filled(shape: Shape) -> Frontier<Int> {
+  var frontier = Frontier<Int>.new(), rng = random.new(1)
+  for item in 0..shape.items {
+    frontier.add("host{item % shape.hosts}", item, rng.below(1000))
+  }
+
+  if shape.machines == 0 { return frontier }
+
+  for host in 0..shape.hosts {
+    frontier.set_machine("host{host}", "m{host % shape.machines}")
+  }
+
+  frontier
+}
+
+// Makes every visit in simulated time, and returns how many there were.
+fn visit_all(edit frontier: Frontier<Int>) -> Int {
+  var now = Clock.monotonic(), open = Deque<Ticket>(), visited = 0, rng = random.new(2)
+  loop {
+    match frontier.next(now) {
+      :visit(visit) => {
+        visited += 1
+        open.push_back(visit.ticket)
+        if open.size < max_in_flight { continue }
+      }
+      :wait_until(time) => now = time
+      :busy => {}
+      :done => return visited
+    }
+
+    now += 1ms
+    if open.pop_front() is some(ticket) { frontier.finish(ticket, now, rng.below(500) * 1ms) }
+  }
+}
+
+fn main() {
+  for (hosts, machines) in [
+    (1, 0),
+    (100_000, 0),
+    (100_000, 1),
+    (100_000, 1000),
+    (100_000, 100_000),
+  ] {
+    shape = Shape { items: 1_000_000, hosts, machines }
+    start = Clock.monotonic()
+    var frontier = filled(shape)
+    added = Clock.monotonic()
+    visited = visit_all(edit frontier)
+    if visited != shape.items { fail Miscounted { added: shape.items, visited } }
+    Console.print("{shape}: added in {added - start}, visited in {Clock.monotonic() - added}")
+  }
+}
