@@ -6,10 +6,15 @@ pub type KeyedQueue<K: Key + Ordered + Plain> {
   keys: Map<Size, K>,
   order: sorted.SortedMap<(K, Size), ()>,
 }
+  claim @order.is_valid()
+  claim every id, key in @keys { @order.has((key, id)) }
+  claim every entry in @order.entries() { @keys.get(entry.key.1) == entry.key.0 }
 
 pub data Front<K> { id: Size, key: K }
 
 pub fn KeyedQueue.new() -> KeyedQueue<K> {
+  claim every id: Size { result.key(id) is none }
+
   KeyedQueue { keys: Map(), order: sorted.SortedMap.new() }
 }
 
@@ -17,6 +22,9 @@ pub fn KeyedQueue.key(self, id: Size) -> K? { @keys.get(id) }
 
 // Gives an id a new key, or takes it out of the queue if the key is none.
 pub fn KeyedQueue.set(edit self, id: Size, key: K?) {
+  claim @key(id) == key
+  claim every other: Size { other == id or @key(other) == (old self).key(other) }
+
   previous = @key(id)
   if previous == key { return }
   if previous is some(stale) { _ = @order.remove((stale, id)) }
@@ -31,6 +39,11 @@ pub fn KeyedQueue.set(edit self, id: Size, key: K?) {
 
 // Returns an id that has the least key.
 pub fn KeyedQueue.front(self) -> Front<K>? {
+  claim if result is some(front) { @key(front.id) == front.key }
+  claim every other: Size {
+    if @key(other) is some(queued) { result is some(front) and front.key <= queued }
+  }
+
   (key, id) = (try @order.first()).key
   Front { id, key }
 }

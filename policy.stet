@@ -15,6 +15,11 @@ pub data Policy {
 
 // Returns how long a host rests after a visit, given the pause that it asked for.
 pub fn Policy.rest_after(self, took: Duration, pause: Duration) -> Duration {
+  claim result >= pause and result >= @min_rest
+  claim result >= took * @rest_factor or (@max_rest is some(limit) and result >= limit)
+  claim result == pause or result == @min_rest or result <= took * @rest_factor
+  claim if @max_rest is some(limit) { result <= limit or result == pause }
+
   scaled = took * @rest_factor
   earned = if @max_rest is some(limit) { min(scaled, limit) } else { scaled }
   max(max(earned, @min_rest), pause)
