@@ -24,18 +24,18 @@ FinishError is Shown {
 
 // If a host moves during a visit, there's no telling which machine the visit reached. So it counts
 // against all that the host has been on since it started.
-type OpenVisit { serial: Int, started: MonotonicTime, machines: List<Size> }
+pub data OpenVisit { serial: Int, started: MonotonicTime, machines: List<Size> }
 
-type Rest { from: MonotonicTime, length: Duration }
-type Activity = unvisited | visiting(OpenVisit) | resting(Rest)
+pub data Rest { from: MonotonicTime, length: Duration }
+pub type Activity = unvisited | visiting(OpenVisit) | resting(Rest)
 
-type Host {
+pub data Host {
   activity: Activity = :unvisited,
   machine: Size = unknown_machine,
   crawl_delay: Duration = 0s,
 }
 
-type Machine {
+pub data Machine {
   limits: MachineLimits?,
   open_visits: Int = 0,
   last_used: MonotonicTime? = none,  // The latest start or end of a visit.
@@ -54,11 +54,75 @@ fn Machine.leave(edit self, ended: MonotonicTime) {
 }
 
 pub type Ledger {
-  policy: Policy,
-  hosts: List<Host> = [],
-  machines: List<Machine> = [Machine { limits: none }],
+  pub readonly policy: Policy,
+  pub readonly hosts: List<Host> = [],
+  pub readonly machines: List<Machine> = [Machine { limits: none }],
   next_serial: Int = 0,
   pub readonly open_visits: Int = 0,
+}
+  claim @machines.size > unknown_machine
+  claim every id, machine in @machines { (machine.limits is none) == (id == unknown_machine) }
+  claim every host in @hosts { host.machine < @machines.size }
+  claim every host in @hosts {
+    if host.activity is :visiting(visit) {
+      visit.serial < @next_serial
+        and visit.machines.has(host.machine)
+        and (every machine in visit.machines { @was_used_since(machine, visit.started) })
+        and every j in 0..visit.machines.size {
+          every i in 0..j { visit.machines[i] != visit.machines[j] }
+        }
+    }
+  }
+  // The totals and times that are kept for machines cover what their hosts have done, whenever
+  // those were grouped.
+  claim @open_visits == @hosts.count(host => host.activity is :visiting(_))
+  claim every id, machine in @machines {
+    machine.open_visits == @hosts.count(host => host.occupies(id))
+  }
+  claim every host in @hosts {
+    if host.last_used() is some(time) { @was_used_since(host.machine, time) }
+  }
+  claim every method {
+    every id, machine in old @machines {
+      if machine.last_used is some(time) { @was_used_since(id, time) }
+    }
+  }
+
+pub spec fn Host.occupies(self, machine: Int) -> Bool {
+  @activity is :visiting(visit) and any each in visit.machines { each == machine }
+}
+
+// The start of the host's open visit, or else the end of its last one.
+pub spec fn Host.last_used(self) -> MonotonicTime? {
+  match @activity {
+    :unvisited => none
+    :visiting(visit) => visit.started
+    :resting(rest) => rest.from
+  }
+}
+
+pub spec fn Ledger.was_used_since(self, machine: Int, time: MonotonicTime) -> Bool {
+  @machines.get(machine) is some(state) and state.last_used is some(last) and last >= time
+}
+
+// Whether a visit at this time would crowd neither the host nor its machine. This goes by the
+// hosts' own records, and not by the totals that `may_start` uses.
+pub spec fn Ledger.is_polite(self, id: Size, now: MonotonicTime) -> Bool {
+  host = @hosts.get(id) else return false
+  has_rested = match host.activity {
+    :unvisited => true
+    :visiting(_) => false
+    :resting(rest) => now >= rest.from + rest.length and now >= rest.from + host.crawl_delay
+  }
+
+  limits = @machines.get(host.machine)?.limits else return has_rested
+  has_rested
+    and @hosts.count(other => other.occupies(host.machine)) < limits.max_open
+    and every other in @hosts {
+      if other.machine == host.machine and other.last_used() is some(time) {
+        now >= time + limits.gap
+      }
+    }
 }
 
 pub fn Ledger.new(policy: Policy) -> Ledger { Ledger { policy } }
@@ -76,6 +140,8 @@ pub fn Ledger.add_machine(edit self) -> Size {
 }
 
 pub fn Ledger.set_limits(edit self, machine: Size, limits: MachineLimits) {
+  require machine != unknown_machine
+
   @machines[machine].limits = limits
 }
 
@@ -87,6 +153,8 @@ pub fn Ledger.machine_of(self, host: Size) -> Size { @hosts[host].machine }
 
 // Puts a host on a machine, and counts the host's open or last visit against that machine.
 pub fn Ledger.set_machine(edit self, host: Size, machine: Size) {
+  require machine < @machines.size
+
   @hosts[host].machine = machine
   match edit @hosts[host].activity {
     :unvisited => {}
@@ -116,6 +184,8 @@ pub fn Ledger.host_ready_at(self, host: Size) -> MonotonicTime? {
 }
 
 pub fn Ledger.may_start(self, host: Size, now: MonotonicTime) -> Bool {
+  claim if result { @is_polite(host, now) }
+
   @host_ready_at(host) is some(rest_end)
     and rest_end <= now
     and @machine_ready_at(@machine_of(host)) is some(gap_end)
@@ -125,10 +195,10 @@ pub fn Ledger.may_start(self, host: Size, now: MonotonicTime) -> Bool {
 pub fn Ledger.start(edit self, host: Size, now: MonotonicTime) -> Ticket {
   require @may_start(host, now)
 
+  machine = @machine_of(host)
   serial = @next_serial
   @next_serial += 1
   @open_visits += 1
-  machine = @machine_of(host)
   @hosts[host].activity = :visiting(OpenVisit { serial, started: now, machines: [machine] })
   @machines[machine].enter(now)
   Ticket { host, serial }
@@ -142,6 +212,26 @@ pub fn Ledger.finish(
   took: Duration,
   pause: Duration,
 ) -> ignorable List<Size> fails FinishError {
+  claim succeeds == ((old self).open_visit(ticket) is not none and took >= 0s)
+  claim if fails { identical(self, old self) }
+  claim if succeeds and (old self).open_visit(ticket) is some(visit) {
+    result == visit.machines
+      and @hosts[ticket.host].activity is :resting(rest)
+      and rest.from == max(ended, visit.started + took)
+      and rest.length == @policy.rest_after(took, pause)
+      and every machine in result { @was_used_since(machine, rest.from) }
+  }
+
+  claim @hosts.size == old @hosts.size and @machines.size == old @machines.size
+  claim every id, host in old @hosts {
+    @hosts[id]
+      == if id == ticket.host { Host { ..host, activity: @hosts[id].activity } } else { host }
+  }
+
+  claim every id, machine in old @machines {
+    @machines[id].limits == machine.limits and (fails or result.has(id) or @machines[id] == machine)
+  }
+
   visit = @open_visit(ticket) else fail :not_open
   if took < 0s { fail :negative_duration }
 
@@ -150,11 +240,28 @@ pub fn Ledger.finish(
   @hosts[ticket.host].activity =
     :resting(Rest { from: end, length: @policy.rest_after(took, pause) })
   @open_visits -= 1
-  for machine in visit.machines { @machines[machine].leave(end) }
+  for at, machine in visit.machines {
+    invariant @machines.size == old @machines.size
+    invariant every id, before in old @machines {
+      @machines[id]
+        == if visit.machines[..at].has(id) {
+          Machine {
+            ..before,
+            open_visits: before.open_visits - 1,
+            last_used: max(before.last_used else end, end),
+          }
+        } else {
+          before
+        }
+    }
+
+    @machines[machine].leave(end)
+  }
+
   visit.machines
 }
 
-fn Ledger.open_visit(self, ticket: Ticket) -> OpenVisit? {
+pub fn Ledger.open_visit(self, ticket: Ticket) -> OpenVisit? {
   :visiting(visit) = (try @hosts.get(ticket.host)).activity else return none
   if visit.serial == ticket.serial { visit } else { none }
 }
