@@ -105,6 +105,19 @@ pub spec fn Ledger.was_used_since(self, machine: Int, time: MonotonicTime) -> Bo
   @machines.get(machine) is some(state) and state.last_used is some(last) and last >= time
 }
 
+// Whether all that has changed is this host's activity, and the use of these machines.
+pub spec fn Ledger.has_changed_only(self, before: Ledger, host: Size, machines: [Size]) -> Bool {
+  @policy == before.policy
+    and @hosts.size == before.hosts.size
+    and @machines.size == before.machines.size
+    and (every id, was in before.hosts {
+      @hosts[id] == if id == host { Host { ..was, activity: @hosts[id].activity } } else { was }
+    })
+    and every id, was in before.machines {
+      @machines[id].limits == was.limits and (machines.has(id) or @machines[id] == was)
+    }
+}
+
 // Whether a visit at this time would crowd neither the host nor its machine. This goes by the
 // hosts' own records, and not by the totals that `may_start` uses.
 pub spec fn Ledger.is_polite(self, id: Size, now: MonotonicTime) -> Bool {
@@ -195,6 +208,9 @@ pub fn Ledger.may_start(self, host: Size, now: MonotonicTime) -> Bool {
 pub fn Ledger.start(edit self, host: Size, now: MonotonicTime) -> Ticket {
   require @may_start(host, now)
 
+  claim result.host == host and @open_visit(result) is some(visit) and visit.started == now
+  claim @has_changed_only(old self, host, [@machine_of(host)])
+
   machine = @machine_of(host)
   serial = @next_serial
   @next_serial += 1
@@ -222,15 +238,7 @@ pub fn Ledger.finish(
       and every machine in result { @was_used_since(machine, rest.from) }
   }
 
-  claim @hosts.size == old @hosts.size and @machines.size == old @machines.size
-  claim every id, host in old @hosts {
-    @hosts[id]
-      == if id == ticket.host { Host { ..host, activity: @hosts[id].activity } } else { host }
-  }
-
-  claim every id, machine in old @machines {
-    @machines[id].limits == machine.limits and (fails or result.has(id) or @machines[id] == machine)
-  }
+  claim if succeeds { @has_changed_only(old self, ticket.host, result) }
 
   visit = @open_visit(ticket) else fail :not_open
   if took < 0s { fail :negative_duration }

@@ -5,6 +5,8 @@
 
 pub module
 
+part terms
+
 import ./lane { Offer, Rank }
 import ./ledger { Ledger }
 import ./policy
@@ -37,8 +39,13 @@ pub type Frontier<Item: Owned> {
   arrivals: Int = 0,
   pub readonly size: Int = 0,  // The number of items that are waiting.
 }
+  claim every pub method {
+    if (old self).is_valid() { @is_valid() }
+  }
 
 pub fn Frontier.new(policy: Policy = Policy {}) -> Frontier<Item> {
+  claim result.is_valid() and result.backlogs.size == 0 and result.ledger.policy == policy
+
   var schedule = Schedule.new()
   schedule.add_lane()  // For the hosts whose machine is unknown.
   Frontier { ledger: Ledger.new(policy), schedule }
@@ -72,7 +79,23 @@ pub fn Frontier.finish(
   pause: Duration = 0s,
 ) fails FinishError {
   machines = @ledger.finish(ticket, ended, took, pause)
-  for machine in machines { @update_lane(machine) }
+  spec finished = self
+  for at, machine in machines {
+    invariant identical(self, Frontier { ..finished, schedule: @schedule })
+    invariant @schedule.has_offers_of(finished.schedule)
+      and @schedule.lanes.size == finished.schedule.lanes.size
+    invariant every id in 0..@schedule.lanes.size {
+      @schedule.opens_at(id)
+        == if machines[..at].has(id) {
+          @ledger.machine_ready_at(id)
+        } else {
+          finished.schedule.opens_at(id)
+        }
+    }
+
+    @update_lane(machine)
+  }
+
   @update_offer(ticket.host)
 }
 
@@ -107,6 +130,11 @@ pub fn Frontier.set_crawl_delay(edit self, host: Str, delay: Duration) {
 pub fn Frontier.open_visits(self) -> Int { @ledger.open_visits }
 
 fn Frontier.release(edit self, host: Size) -> Visit<Item> {
+  claim if (old self).is_valid() { @has_matching_ids() }
+  claim if (old self).is_valid() { @has_sound_backlogs() }
+  claim if (old self).is_valid() { @has_current_lanes() }
+  claim if (old self).is_valid() { @has_current_offers() }
+
   ticket = @ledger.start(host, @schedule.now)
   Entry { rank, item } = @backlogs[host].pop(goes_before) else panic("an offer has an item")
   @size -= 1
