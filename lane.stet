@@ -10,6 +10,8 @@ pub Rank is Ordered
 
 // Higher priorities go first, and then earlier arrivals.
 pub fn Rank.of(priority: Int, arrival: Int) -> Rank {
+  claim result.priority() == priority and result.arrival == arrival
+
   Rank { inverted_priority: -1 - priority, arrival }  // Plain negation overflows at the least Int.
 }
 

@@ -118,6 +118,25 @@ pub spec fn Ledger.has_changed_only(self, before: Ledger, host: Size, machines: 
     }
 }
 
+// Whether each visit that was open still is, and counts against the machines that it did.
+pub spec fn Ledger.keeps_open_visits_of(self, before: Ledger) -> Bool {
+  every id, was in before.hosts {
+    if was.activity is :visiting(visit) {
+      @hosts.get(id) is some(host)
+        and host.activity is :visiting(still)
+        and still.serial == visit.serial
+        and still.started == visit.started
+        and every machine in visit.machines { still.machines.has(machine) }
+    }
+  }
+}
+
+pub spec fn Ledger.keeps_rests_of(self, before: Ledger) -> Bool {
+  every id, was in before.hosts {
+    if was.activity is :resting(_) { @hosts.get(id)?.activity == was.activity }
+  }
+}
+
 // Whether a visit at this time would crowd neither the host nor its machine. This goes by the
 // hosts' own records, and not by the totals that `may_start` uses.
 pub spec fn Ledger.is_polite(self, id: Size, now: MonotonicTime) -> Bool {
@@ -162,7 +181,12 @@ pub fn Ledger.set_crawl_delay(edit self, host: Size, delay: Duration) {
   @hosts[host].crawl_delay = delay
 }
 
-pub fn Ledger.machine_of(self, host: Size) -> Size { @hosts[host].machine }
+pub fn Ledger.machine_of(self, host: Size) -> Size {
+  require host < @hosts.size
+  claim never panics
+
+  @hosts[host].machine
+}
 
 // Puts a host on a machine, and counts the host's open or last visit against that machine.
 pub fn Ledger.set_machine(edit self, host: Size, machine: Size) {
@@ -181,6 +205,9 @@ pub fn Ledger.set_machine(edit self, host: Size, machine: Size) {
 
 // Returns the time at which a machine's gap ends, or none while it's full.
 pub fn Ledger.machine_ready_at(self, machine: Size) -> MonotonicTime? {
+  require machine < @machines.size
+  claim never panics
+
   state = @machines[machine]
   limits = state.limits else return MonotonicTime.distant_past()
   if state.open_visits >= limits.max_open { return none }
@@ -189,6 +216,9 @@ pub fn Ledger.machine_ready_at(self, machine: Size) -> MonotonicTime? {
 
 // Returns the time at which a host's rest ends, or none while it has a visit open.
 pub fn Ledger.host_ready_at(self, host: Size) -> MonotonicTime? {
+  require host < @hosts.size
+  claim never panics
+
   match @hosts[host].activity {
     :unvisited => MonotonicTime.distant_past()
     :visiting(_) => none
@@ -198,6 +228,7 @@ pub fn Ledger.host_ready_at(self, host: Size) -> MonotonicTime? {
 
 pub fn Ledger.may_start(self, host: Size, now: MonotonicTime) -> Bool {
   claim if result { @is_polite(host, now) }
+  claim if @machine_of(host) == unknown_machine and @is_polite(host, now) { result }
 
   @host_ready_at(host) is some(rest_end)
     and rest_end <= now

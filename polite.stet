@@ -42,6 +42,16 @@ pub type Frontier<Item: Owned> {
   claim every pub method {
     if (old self).is_valid() { @is_valid() }
   }
+  claim every pub method {
+    if (old self).is_valid() { @keeps_names_of(old self) }
+  }
+  claim every pub method except [add] { @arrivals == old @arrivals }
+  claim every pub method except [add, next] { @has_backlogs_of(old self, -1) }
+  claim every pub method except [finish] { @ledger.keeps_open_visits_of(old @ledger) }
+  claim every pub method except [next] { @ledger.keeps_rests_of(old @ledger) }
+  claim every pub method except [set_machine] {
+    every id, was in old @ledger.hosts { @ledger.hosts[id].machine == was.machine }
+  }
 
 pub fn Frontier.new(policy: Policy = Policy {}) -> Frontier<Item> {
   claim result.is_valid() and result.backlogs.size == 0 and result.ledger.policy == policy
@@ -53,6 +63,17 @@ pub fn Frontier.new(policy: Policy = Policy {}) -> Frontier<Item> {
 
 // Adds an item for a host. Higher priorities go first, and equal ones go in the order added.
 pub fn Frontier.add(edit self, host: Str, take item: Item, priority: Int = 0) {
+  claim if (old self).is_valid() {
+    @host_names.position(canonical(host)) is some(id)
+      and is_permutation(
+        @backlog(id),
+        (old self).backlog(id) + [Entry { rank: Rank.of(priority, old @arrivals), item: old item }],
+      )
+      and @has_backlogs_of(old self, id)
+  }
+
+  claim @arrivals == old @arrivals + 1
+
   id = @host_id(host)
   @backlogs[id].push(Entry { rank: Rank.of(priority, @arrivals), item }, goes_before)
   @arrivals += 1
@@ -63,9 +84,41 @@ pub fn Frontier.add(edit self, host: Str, take item: Item, priority: Int = 0) {
 // Releases the best item that may be visited now, or else says what to wait for. A time that's
 // earlier than one from a previous call counts as that later one.
 pub fn Frontier.next(edit self, now: MonotonicTime) -> Next<Item> {
+  spec before = old self
+  spec time = max(before.schedule.now, now)
+
+  claim @schedule.now == time
+  claim if before.is_valid() and result is :visit(visit) {
+    before.ledger.is_polite(visit.ticket.host, time)
+  }
+
+  claim if before.is_valid() and result is :visit(visit) { before.is_best(visit.ticket.host, time) }
+  claim if before.is_valid() and result is :visit(visit) { @has_released(before, visit) }
+  claim if before.is_valid() and result is :wait_until(until) {
+    until > time and before.is_first_due(until)
+  }
+
+  claim if before.is_valid() and result is :busy {
+    before.has_nothing_due() and before.has_open_visit()
+  }
+
+  claim if before.is_valid() and result is :done {
+    before.size == 0 and not before.has_open_visit()
+  }
+
+  claim result is :visit(_) or identical(self, Frontier { ..before, schedule: @schedule })
+
   @schedule.advance(now)
+  prove if before.is_valid() { @is_valid() }
+  prove if before.is_valid() {
+    every host in 0..@backlogs.size {
+      before.due_at(host) == @schedule.due_at(@ledger.hosts[host].machine, host)
+    }
+  }
+
   if @schedule.best() is some(choice) { return :visit(@release(choice.host)) }
   if @schedule.wakes_at() is some(time) { return :wait_until(time) }
+  proof nothing_waits_when_idle(before)
   if @open_visits() > 0 { :busy } else { :done }
 }
 
@@ -78,6 +131,16 @@ pub fn Frontier.finish(
   took: Duration,
   pause: Duration = 0s,
 ) fails FinishError {
+  claim succeeds == ((old @ledger).open_visit(ticket) is not none and took >= 0s)
+  claim if fails { identical(self, old self) }
+  claim if succeeds and (old @ledger).open_visit(ticket) is some(visit) {
+    @ledger.hosts[ticket.host].activity is :resting(rest)
+      and rest.from == max(ended, visit.started + took)
+      and rest.length == @ledger.policy.rest_after(took, pause)
+      and @ledger.has_changed_only(old @ledger, ticket.host, visit.machines)
+      and every machine in visit.machines { @ledger.was_used_since(machine, rest.from) }
+  }
+
   machines = @ledger.finish(ticket, ended, took, pause)
   spec finished = self
   for at, machine in machines {
@@ -102,6 +165,10 @@ pub fn Frontier.finish(
 // States which machine a host is on, by any name that its hosts have in common, such as an IP
 // address. The host's open or last visit counts against that machine from now on.
 pub fn Frontier.set_machine(edit self, host: Str, machine: Str) {
+  claim if (old self).is_valid() {
+    @host_named(host) is some(state) and @machine_ids.get(canonical(machine)) == state.machine
+  }
+
   id = @host_id(host)
   machine_id = @machine_id(machine)
   @schedule.set_offer(@ledger.machine_of(id), id, none)
@@ -113,6 +180,8 @@ pub fn Frontier.set_machine(edit self, host: Str, machine: Str) {
 // Gives a machine its own limits in place of the policy's. They apply at once, even to a gap that
 // has begun.
 pub fn Frontier.set_machine_limits(edit self, machine: Str, limits: MachineLimits) {
+  claim @machine_ids.get(canonical(machine)) is some(id) and @ledger.machines[id].limits == limits
+
   id = @machine_id(machine)
   @ledger.set_limits(id, limits)
   @update_lane(id)
@@ -121,6 +190,8 @@ pub fn Frontier.set_machine_limits(edit self, machine: Str, limits: MachineLimit
 // Sets a pause that a host has asked for after every visit, as with Crawl-delay in robots.txt. It
 // replaces any earlier one, and applies at once, even to a rest that has begun.
 pub fn Frontier.set_crawl_delay(edit self, host: Str, delay: Duration) {
+  claim @host_named(host)?.crawl_delay == delay
+
   id = @host_id(host)
   @ledger.set_crawl_delay(id, delay)
   @update_offer(id)
@@ -134,6 +205,9 @@ fn Frontier.release(edit self, host: Size) -> Visit<Item> {
   claim if (old self).is_valid() { @has_sound_backlogs() }
   claim if (old self).is_valid() { @has_current_lanes() }
   claim if (old self).is_valid() { @has_current_offers() }
+  claim result.ticket.host == host and @schedule.now == old @schedule.now
+  claim (old @ledger).is_polite(host, @schedule.now)
+  claim @has_released(old self, result)
 
   ticket = @ledger.start(host, @schedule.now)
   Entry { rank, item } = @backlogs[host].pop(goes_before) else panic("an offer has an item")

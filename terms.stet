@@ -38,3 +38,93 @@ spec fn Frontier.expected_offer(self, machine: Size, host: Size) -> Offer? {
   best = try (try @backlogs.get(host)).items().first()
   Offer { rank: best.rank, ready_at: try @ledger.host_ready_at(host) }
 }
+
+spec fn Frontier.backlog(self, host: Int) -> [Entry<Item>] {
+  if @backlogs.get(host) is some(heap) { heap.items() } else { [] }
+}
+
+// Whether every host but one has the same items in both frontiers.
+spec fn Frontier.has_backlogs_of(self, other: Frontier<Item>, changed: Int) -> Bool {
+  every host: Size {
+    host == changed or identical(@backlog(host), other.backlog(host))
+  }
+}
+
+// The time from which one of a host's items may be released, if nothing changes before then.
+spec fn Frontier.due_at(self, host: Size) -> MonotonicTime? {
+  if @backlog(host).size == 0 { return none }
+  max(try @ledger.host_ready_at(host), try @ledger.machine_ready_at(@ledger.machine_of(host)))
+}
+
+// Whether this host's front item is at least as good as each item that's due, on any host.
+spec fn Frontier.is_best(self, host: Size, now: MonotonicTime) -> Bool {
+  best = @backlog(host).first() else return false
+  every other in 0..@backlogs.size {
+    if @due_at(other) is some(due) and due <= now {
+      every entry in @backlog(other) {
+        best.rank.priority() > entry.rank.priority()
+          or (best.rank.priority() == entry.rank.priority()
+            and best.rank.arrival <= entry.rank.arrival)
+      }
+    }
+  }
+}
+
+// Whether the visit holds its host's front item, only that item has left, and the visit is open.
+spec fn Frontier.has_released(self, before: Frontier<Item>, visit: Visit<Item>) -> Bool {
+  host = visit.ticket.host
+  best = before.backlog(host).first() else return false
+  identical(visit.item, best.item)
+    and visit.priority == best.rank.priority()
+    and visit.host == before.host_names.key_at(host)
+    and is_permutation(@backlog(host) + [best], before.backlog(host))
+    and @has_backlogs_of(before, host)
+    and @ledger.open_visit(visit.ticket) is some(open)
+    and open.started == @schedule.now
+    and @ledger.has_changed_only(before.ledger, host, [before.ledger.machine_of(host)])
+}
+
+spec fn Frontier.is_first_due(self, time: MonotonicTime) -> Bool {
+  (any host in 0..@backlogs.size { @due_at(host) == time }) and every host in 0..@backlogs.size {
+    if @due_at(host) is some(due) { due >= time }
+  }
+}
+
+spec fn Frontier.has_nothing_due(self) -> Bool {
+  every host in 0..@backlogs.size { @due_at(host) is none }
+}
+
+spec fn Frontier.has_open_visit(self) -> Bool {
+  any host in @ledger.hosts { host.activity is :visiting(_) }
+}
+
+spec fn Frontier.host_named(self, name: Str) -> ledger.Host? {
+  @ledger.hosts.get(try @host_names.position(canonical(name)))
+}
+
+// Whether each host and machine that had a name still goes by it.
+spec fn Frontier.keeps_names_of(self, before: Frontier<Item>) -> Bool {
+  @host_names.size >= before.host_names.size
+    and (every id in 0..before.host_names.size {
+      @host_names.key_at(id) == before.host_names.key_at(id)
+    })
+    and every name, id in before.machine_ids { @machine_ids.get(name) == id }
+}
+
+// With no visit open, no machine is full, so any item that's waiting is due at some time.
+proof fn nothing_waits_when_idle<Item: Owned>(frontier: Frontier<Item>) {
+  claim if frontier.is_valid() and frontier.has_nothing_due() and not frontier.has_open_visit() {
+    frontier.size == 0
+  }
+
+  if frontier.is_valid() and frontier.has_nothing_due() and not frontier.has_open_visit() {
+    prove every id in 0..frontier.ledger.machines.size {
+      frontier.ledger.hosts.count(host => host.occupies(id)) == 0
+    }
+
+    prove every machine in frontier.ledger.machines { machine.open_visits == 0 }
+    prove every id in 0..frontier.backlogs.size {
+      frontier.due_at(id) is none and frontier.backlogs[id].size == 0
+    }
+  }
+}
