@@ -63,6 +63,7 @@ pub type Ledger {
   claim @machines.size > unknown_machine
   claim every id, machine in @machines { (machine.limits is none) == (id == unknown_machine) }
   claim every host in @hosts { host.machine < @machines.size }
+  // An open visit counts against its host's machine, and against none twice.
   claim every host in @hosts {
     if host.activity is :visiting(visit) {
       visit.serial < @next_serial
@@ -82,6 +83,7 @@ pub type Ledger {
   claim every host in @hosts {
     if host.last_used() is some(time) { @was_used_since(host.machine, time) }
   }
+  // A machine never forgets a use, even if the host has moved away.
   claim every method {
     every id, machine in old @machines {
       if machine.last_used is some(time) { @was_used_since(id, time) }
@@ -280,7 +282,6 @@ pub fn Ledger.finish(
     :resting(Rest { from: end, length: @policy.rest_after(took, pause) })
   @open_visits -= 1
   for at, machine in visit.machines {
-    invariant @machines.size == old @machines.size
     invariant every id, before in old @machines {
       @machines[id]
         == if visit.machines[..at].has(id) {

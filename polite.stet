@@ -45,8 +45,10 @@ pub type Frontier<Item: Owned> {
   claim every pub method {
     if (old self).is_valid() { @keeps_names_of(old self) }
   }
+  // Only `add` and `next` change the items, only `finish` closes a visit, and only a new visit
+  // replaces a rest.
   claim every pub method except [add] { @arrivals == old @arrivals }
-  claim every pub method except [add, next] { @has_backlogs_of(old self, -1) }
+  claim every pub method except [add, next] { @has_backlogs_of(old self, apart_from: none) }
   claim every pub method except [finish] { @ledger.keeps_open_visits_of(old @ledger) }
   claim every pub method except [next] { @ledger.keeps_rests_of(old @ledger) }
   claim every pub method except [set_machine] {
@@ -69,7 +71,7 @@ pub fn Frontier.add(edit self, host: Str, take item: Item, priority: Int = 0) {
         @backlog(id),
         (old self).backlog(id) + [Entry { rank: Rank.of(priority, old @arrivals), item: old item }],
       )
-      and @has_backlogs_of(old self, id)
+      and @has_backlogs_of(old self, apart_from: id)
   }
 
   claim @arrivals == old @arrivals + 1
@@ -117,7 +119,7 @@ pub fn Frontier.next(edit self, now: MonotonicTime) -> Next<Item> {
   }
 
   if @schedule.best() is some(choice) { return :visit(@release(choice.host)) }
-  if @schedule.wakes_at() is some(time) { return :wait_until(time) }
+  if @schedule.wakes_at() is some(until) { return :wait_until(until) }
   proof nothing_waits_when_idle(before)
   if @open_visits() > 0 { :busy } else { :done }
 }
@@ -144,7 +146,6 @@ pub fn Frontier.finish(
   machines = @ledger.finish(ticket, ended, took, pause)
   spec finished = self
   for at, machine in machines {
-    invariant identical(self, Frontier { ..finished, schedule: @schedule })
     invariant @schedule.has_offers_of(finished.schedule)
       and @schedule.lanes.size == finished.schedule.lanes.size
     invariant every id in 0..@schedule.lanes.size {

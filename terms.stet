@@ -43,10 +43,10 @@ spec fn Frontier.backlog(self, host: Int) -> [Entry<Item>] {
   if @backlogs.get(host) is some(heap) { heap.items() } else { [] }
 }
 
-// Whether every host but one has the same items in both frontiers.
-spec fn Frontier.has_backlogs_of(self, other: Frontier<Item>, changed: Int) -> Bool {
+// Whether every other host has the same items in both frontiers.
+spec fn Frontier.has_backlogs_of(self, other: Frontier<Item>, apart_from: Int?) -> Bool {
   every host: Size {
-    host == changed or identical(@backlog(host), other.backlog(host))
+    apart_from == host or identical(@backlog(host), other.backlog(host))
   }
 }
 
@@ -78,7 +78,7 @@ spec fn Frontier.has_released(self, before: Frontier<Item>, visit: Visit<Item>) 
     and visit.priority == best.rank.priority()
     and visit.host == before.host_names.key_at(host)
     and is_permutation(@backlog(host) + [best], before.backlog(host))
-    and @has_backlogs_of(before, host)
+    and @has_backlogs_of(before, apart_from: host)
     and @ledger.open_visit(visit.ticket) is some(open)
     and open.started == @schedule.now
     and @ledger.has_changed_only(before.ledger, host, [before.ledger.machine_of(host)])
@@ -118,13 +118,6 @@ proof fn nothing_waits_when_idle<Item: Owned>(frontier: Frontier<Item>) {
   }
 
   if frontier.is_valid() and frontier.has_nothing_due() and not frontier.has_open_visit() {
-    prove every id in 0..frontier.ledger.machines.size {
-      frontier.ledger.hosts.count(host => host.occupies(id)) == 0
-    }
-
     prove every machine in frontier.ledger.machines { machine.open_visits == 0 }
-    prove every id in 0..frontier.backlogs.size {
-      frontier.due_at(id) is none and frontier.backlogs[id].size == 0
-    }
   }
 }
