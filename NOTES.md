@@ -13,3 +13,16 @@
 4. I get the best item that may be visited now. A resting host or a busy machine never holds up an unrelated ready host.
 5. If nothing is ready, the time that I'm given is exactly the first at which something will be.
 6. Each item that I add comes out once, and the queue isn't done until all have come out and been reported.
+
+## Other rules
+- A host with no stated machine is limited only by its own rest.
+- A host that moves during a visit holds a place on each machine that it has been on, until the visit is finished. A machine that it leaves keeps its gap.
+- Late grouping or a lowered limit can leave a machine with too many visits open. They carry on, and no new one starts until there's room.
+- A visit ends at the later of the reported end and its release plus the time that it took.
+- A time given to `next` that's earlier than a previous one counts as that later one.
+- A negative pause or crawl delay asks for no wait, as with a Retry-After date that has passed.
+- New limits and crawl delays apply at once, even to a gap or a rest that has begun.
+- Machines' names ignore case and final dots too. A visit names its host in lower case, with no final dot.
+- Priority is strict, so a steady supply of better items can keep a worse one waiting. Equal items aren't merged.
+- A ticket belongs to the frontier that gave it. Another frontier may mistake it for one of its own.
+- A policy with a negative time or factor, a `max_rest` below `min_rest` or a `max_open` below 1 is the caller's mistake, and panics where it's made.

@@ -1,3 +1,80 @@
 # polite
 
-A queue that serves important items first, while spacing visits to each host and to hosts that share a machine. SPEC.md describes it, and NOTES.md lists its rules.
+A queue for link checkers, feed readers and crawlers. It serves important items first, while spacing visits to each host and to hosts that share a machine. It never reads the clock, waits or uses the network: you pass it the time, and it says what to do.
+
+Add it to a Stet program with `stet add PATH/TO/THIS/FOLDER crawl/polite`.
+
+```stet
+import crawl/polite { Frontier }
+import tasks
+
+fn main() {
+  var frontier = Frontier<Text>.new()
+  frontier.add("blog.example", "/archive")
+  frontier.add("shop.example", "/feed", priority: 9)
+  frontier.add("news.example", "/feed")
+  frontier.set_machine("blog.example", "192.0.2.1")
+  frontier.set_machine("shop.example", "192.0.2.1")
+
+  while not tasks.is_canceled() {
+    match frontier.next(Clock.monotonic()) {
+      :visit(visit) => {
+        began = Clock.monotonic()
+        Console.print("{visit.host}{visit.item}")  // Fetch it here, and catch any failure.
+        ended = Clock.monotonic()
+        frontier.finish(visit.ticket, ended, took: ended - began)
+      }
+      :wait_until(time) => _ = tasks.sleep(time - Clock.monotonic())
+      :busy => panic("this loop leaves no visit open")
+      :done => return
+    }
+  }
+}
+```
+
+This prints the shop and the news site at once, and the blog a second later, since it shares the shop's machine. [demo/main.stet](demo/main.stet) has several workers that share a frontier, learn machines as they go and obey a Retry-After. Run it with `stet run demo/main.stet`.
+
+## Calls
+
+| Call | What it does |
+|-|-|
+| `Frontier<Item>.new(policy)` | Makes an empty queue of your own type of item. The policy is optional. |
+| `add(host, item, priority)` | Adds an item. Higher priorities go first, and equal ones go in the order added. The default is 0. |
+| `next(now)` | Returns `:visit(visit)` for the best item that's ready, `:wait_until(time)`, `:busy` if only the end of an open visit can help, or `:done`. Ask again after any other change. |
+| `finish(ticket, ended, took, pause)` | Closes a visit and begins the host's rest. The optional pause is one that the host asked for. It fails if the visit isn't open, or `took` is negative. |
+| `set_machine(host, machine)` | Says which machine a host is on, by any name, such as its IP address. The host's open or last visit counts against that machine. |
+| `set_machine_limits(machine, limits)` | Gives a machine its own limits. |
+| `set_crawl_delay(host, delay)` | Sets a pause that follows every visit to a host. |
+| `size`, `open_visits()` | Count the items that are waiting, and the visits that are open. |
+
+**Finish every visit, even one that fails,** or its host stays closed. To retry an item, add it again.
+
+| Policy | Default | Meaning |
+|-|-|-|
+| `rest_factor` | 10 | A host rests this many times as long as its last visit took. |
+| `min_rest` | 1s | The shortest rest. |
+| `max_rest` | none | The longest rest, unless the host asked for a longer pause. |
+| `machine_limits.max_open` | 1 | The most visits that a machine may have open. |
+| `machine_limits.gap` | 1s | No visit to a machine starts until this long after another has started or ended. |
+
+Pass a bare host name, with no scheme or port, and in Punycode if it isn't ASCII. Case and final dots are ignored. NOTES.md has the finer rules.
+
+Adding, releasing and finishing an item take logarithmic time, which came to 1 to 4 µs in all with a million items on up to 100,000 hosts. Each host and machine keeps a small record for as long as the frontier lives.
+
+## What's proved
+These are proved for a frontier of Int. The code never looks inside an item.
+- A host never has two visits open.
+- A host isn't visited until its rest and its crawl delay have passed, counting from the end of its last visit. A rest is at least the pause that was reported, and otherwise follows the policy.
+- A visit starts only if its machine has room, and its gap has passed since the latest start or end on each host that's now on it. That holds however late they were grouped.
+- Of the items whose host and machine are ready, you get the best. If there's none, you get exactly the first time at which there will be one. A rested host with no stated machine is always ready.
+- An item stays until it's released, and is released once. `:done` means that no item is waiting and no visit is open.
+
+The first three are also checked as each visit is released.
+
+## What's only tested
+Comparison with a plain model tests these, along with all of the above:
+- A host on a machine is held no longer than its rest and that machine's limits call for.
+- A machine still counts the visits of a host that has moved away.
+- Each setting takes effect only for the host or machine that it names, and lasts until it's changed.
+
+Other tests cover the spelling of names, workers that run at once, and large queues. That no call panics is tested, and not proved.
