@@ -1,3 +1,6 @@
+import sim
+import tasks
+
 test "by default, a host rests ten times as long as its visit took, and at least a second" {
   expect Policy {}.rest_after(300ms, 0s) == 3s
   expect Policy {}.rest_after(20ms, 0s) == 1s
@@ -18,4 +21,24 @@ test "max_rest limits the rest after a slow visit, but not a pause" {
 
 test "a huge factor gives a huge rest, and doesn't overflow" {
   expect Policy { rest_factor: Int.max_value() }.rest_after(1h, 0s) > 24h * 365 * 1000
+}
+
+fn policy_of(min_rest: Duration, rest_factor: Int, max_rest: Duration?) -> Policy {
+  tasks.isolated(() => Policy { min_rest, rest_factor, max_rest })
+}
+
+fn limits_of(max_open: Int, gap: Duration) -> MachineLimits {
+  tasks.isolated(() => MachineLimits { max_open, gap })
+}
+
+test "a setting that's out of range panics where it's made" {
+  sim.allow_panics(5)
+  expect policy_of(0s, 0, 0s) succeeds
+  expect policy_of(-1us, 0, none) fails tasks.StopReport { .. }
+  expect policy_of(0s, -1, none) fails tasks.StopReport { .. }
+  expect policy_of(1s, 0, 1s - 1us) fails tasks.StopReport { .. }
+
+  expect limits_of(1, 0s) succeeds
+  expect limits_of(0, 0s) fails tasks.StopReport { .. }
+  expect limits_of(1, -1us) fails tasks.StopReport { .. }
 }

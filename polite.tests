@@ -104,6 +104,28 @@ test "hosts on one machine take turns, and don't hold up others" {
   _ = expect_visit(edit frontier, 1m + 3s, "b")
 }
 
+test "spellings that DNS treats alike are one machine, with one set of limits" {
+  var frontier = frontier_of(["a", "b"])
+  frontier.set_machine("A.", "Rack.Example")
+  frontier.set_machine("b", "rack.example.")
+  frontier.set_machine_limits("RACK.EXAMPLE..", MachineLimits { max_open: 2, gap: 7s })
+  _ = expect_visit(edit frontier, 0s, "a")
+  expect frontier.next(at(0s)) == :wait_until(at(7s))
+}
+
+test "names that differ in any other way are different hosts and machines" {
+  names: List<Str> = ["", "a", ".a", "a ", "a.b", "a..b", "ab", "é", "É", "1.11.1.1", "11.1.1.1"]
+  var frontier = frontier_of(names)
+  for name in names { frontier.set_machine(name, name) }
+  for name in names { _ = expect_visit(edit frontier, 0s, name) }
+}
+
+test "a host isn't on a machine just because they have the same name" {
+  var frontier = frontier_of(["a", "b"])
+  frontier.set_machine("a", "b")
+  for item in ["a", "b"] { _ = expect_visit(edit frontier, 0s, item) }
+}
+
 test "visits that were open before their hosts were grouped all have to end" {
   var frontier = frontier_of(["a", "b", "c"])
   first = expect_visit(edit frontier, 0s, "a")

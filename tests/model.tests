@@ -10,16 +10,28 @@ const machine_count = 3
 type Host = Int where 0 <= it < host_count
 type Machine = Int where 0 <= it < machine_count
 type Small = Int where 0 <= it < 4
-type Seconds = Int where 0 <= it < 12
+type Skew = Int where -2 <= it <= 2
+type Took = Int where -1 <= it < 4
+type Pause = Int where -2 <= it < 12
+type RestRange = Int where 0 <= it < 6
 
 type Step =
   | add(Host, Small)
-  | next
+  | next(Small)  // How far behind the caller's reading of the clock is.
   | pass(Small)
-  | finish(u8, Small, Seconds)  // Which visit, how long it took, and the pause.
+  | finish(u8, Report)  // The number picks a visit.
   | set_machine(Host, Machine)
-  | set_limits(Machine, Small, Small)  // How many more than one may be open, and the gap.
-  | set_crawl_delay(Host, Seconds)
+  | set_limits(Machine, Limits)
+  | set_crawl_delay(Host, Pause)
+  | spell(Spelling)  // How the calls that follow write their names.
+
+type Spelling = plain | capitals | final_dot | capitals_and_dots
+
+data Report { clock_error: Skew = 0, took: Took = 0, pause: Pause = 0 }
+data Limits { extra_open: Small, gap: Small }  // One visit may be open, and this many more.
+
+// A policy. Its longest rest, if it has one, is `rest_range` more than its shortest.
+data Rules { min_rest: Small, rest_factor: Small, rest_range: RestRange?, limits: Limits }
 
 data Waiting { host: Host, item: Int, priority: Int }
 
@@ -33,56 +45,87 @@ data PastVisit {
 }
 
 type Model {
+  rules: Rules,
+  spelling: Spelling = :plain,
   now: Int = 0,
+  latest_asked: Int = 0,
   added: Int = 0,
   waiting: List<Waiting> = [],
   visits: List<PastVisit> = [],
   machine_of: Map<Host, Machine> = Map(),
-  limits: Map<Machine, (Int, Int)> = Map(),
+  limits: Map<Machine, Limits> = Map(),
   crawl_delays: Map<Host, Int> = Map(),
-}
-
-const policy = Policy {
-  min_rest: 1s,
-  rest_factor: 2,
-  max_rest: 5s,
-  machine_limits: MachineLimits { max_open: 1, gap: 2s },
 }
 
 const longest_wait = 20
 
 fn time(seconds: Int) -> MonotonicTime { MonotonicTime.distant_past() + seconds * 1s }
 
+fn Limits.real(self) -> MachineLimits {
+  MachineLimits { max_open: 1 + @extra_open, gap: @gap * 1s }
+}
+
+fn Rules.policy(self) -> Policy {
+  Policy {
+    min_rest: @min_rest * 1s,
+    rest_factor: @rest_factor,
+    max_rest: @rest_range.map(range => (@min_rest + range) * 1s),
+    machine_limits: @limits.real(),
+  }
+}
+
+fn Rules.rest(self, report: Report) -> Int {
+  var rest = max(@rest_factor * report.took, @min_rest)
+  if @rest_range is some(range) { rest = min(rest, @min_rest + range) }
+  max(rest, report.pause)
+}
+
+fn Model.spelled(self, name: Str) -> Text {
+  match @spelling {
+    :plain => name
+    :capitals => name.upper_ascii()
+    :final_dot => "{name}."
+    :capitals_and_dots => "{name.upper_ascii()}.."
+  }
+}
+
 fn Model.allows(self, host: Host, when: Int) -> Bool {
   delay = @crawl_delays.get(host) else 0
-  for visit in @visits {
+  for index, visit in @visits {
     if visit.host != host { continue }
     ended = visit.ended else return false
-    is_latest = not @visits.any(other => other.host == host and other.started > visit.started)
+    is_latest = not @visits[index + 1..].any(other => other.host == host)
     if when < ended + visit.rest or (is_latest and when < ended + delay) { return false }
   }
 
   machine = @machine_of.get(host) else return true
-  (max_open, gap) = @limits.get(machine) else (1, 2)
+  limits = @limits.get(machine) else @rules.limits
   visits = @visits.filter(visit => visit.machines.has(machine))
-  visits.count(visit => visit.ended is none) < max_open
-    and visits.all(visit => when >= (visit.ended else visit.started) + gap)
+  visits.count(visit => visit.ended is none) <= limits.extra_open
+    and visits.all(visit => when >= (visit.ended else visit.started) + limits.gap)
 }
 
-fn Model.check_next(edit self, edit frontier: Frontier<Int>) {
-  answer = frontier.next(time(@now))
-  ready = @waiting.filter(each => @allows(each.host, @now))
+fn Model.check_next(edit self, edit frontier: Frontier<Int>, behind: Int = 0) {
+  answer = frontier.next(time(@now - behind))
+  @latest_asked = max(@latest_asked, @now - behind)
+  ready = @waiting.filter(each => @allows(each.host, @latest_asked))
   if ready.min_by(each => (-each.priority, each.item)) is some(best) {
     :visit(visit) = answer else panic("item {best.item} is ready")
     expect (visit.host, visit.item, visit.priority) == ("host{best.host}", best.item, best.priority)
     @waiting.retain(each => each.item != best.item)
     var machines = List<Machine>()
     if @machine_of.get(best.host) is some(machine) { machines.push(machine) }
-    @visits.push(PastVisit { host: best.host, ticket: visit.ticket, started: @now, machines })
+    @visits.push(PastVisit {
+      host: best.host,
+      ticket: visit.ticket,
+      started: @latest_asked,
+      machines,
+    })
+
     return
   }
 
-  for when in @now..=@now + longest_wait {
+  for when in @latest_asked..=@now + longest_wait {
     if @waiting.any(each => @allows(each.host, when)) {
       expect answer == :wait_until(time(when))
       return
@@ -93,28 +136,31 @@ fn Model.check_next(edit self, edit frontier: Frontier<Int>) {
   if answer is :done { expect @waiting.is_empty() }
 }
 
-fn Model.check_finish(edit self, edit frontier: Frontier<Int>, index: Int, took: Int, pause: Int) {
+fn Model.check_finish(edit self, edit frontier: Frontier<Int>, index: Int, report: Report) {
   edit visit = @visits[index]
+  ended = @now + report.clock_error
+  (took, pause) = (report.took * 1s, report.pause * 1s)
   if visit.ended is not none {
-    expect frontier.finish(visit.ticket, time(@now), took * 1s, pause * 1s) fails :not_open
-    return
+    expect frontier.finish(visit.ticket, time(ended), took, pause) fails :not_open
+  } else if took < 0s {
+    expect frontier.finish(visit.ticket, time(ended), took, pause) fails :negative_duration
+  } else {
+    frontier.finish(visit.ticket, time(ended), took, pause)
+    visit.ended = max(ended, visit.started + report.took)
+    visit.rest = @rules.rest(report)
   }
-
-  frontier.finish(visit.ticket, time(@now), took * 1s, pause * 1s)
-  visit.ended = max(@now, visit.started + took)
-  visit.rest = max((2 * took).clamp(1, 5), pause)
 }
 
 fn Model.check_step(edit self, edit frontier: Frontier<Int>, step: Step) {
   match step {
     :add(host, priority) => {
-      frontier.add("host{host}", @added, priority)
+      frontier.add(@spelled("host{host}"), @added, priority)
       @waiting.push(Waiting { host, item: @added, priority })
       @added += 1
     }
-    :next => @check_next(edit frontier)
+    :next(behind) => @check_next(edit frontier, behind)
     :pass(seconds) => @now += seconds
-    :finish(pick, took, pause) => if not @visits.is_empty() {
+    :finish(pick, report) => if not @visits.is_empty() {
       // Most picks are of an open visit, if there is one.
       start = Int(pick) % @visits.size
       offset = if pick < 200 {
@@ -123,24 +169,24 @@ fn Model.check_step(edit self, edit frontier: Frontier<Int>, step: Step) {
         none
       }
 
-      @check_finish(edit frontier, start + (offset else 0), took, pause)
+      @check_finish(edit frontier, start + (offset else 0), report)
     }
     :set_machine(host, machine) => {
-      frontier.set_machine("host{host}", "machine{machine}")
+      frontier.set_machine(@spelled("host{host}"), @spelled("machine{machine}"))
       @machine_of[host] = machine
       for edit visit in @visits {
         if visit.host == host { visit.machines.push(machine) }
       }
     }
-    :set_limits(machine, extra, gap) => {
-      limits = MachineLimits { max_open: 1 + extra, gap: gap * 1s }
-      frontier.set_machine_limits("machine{machine}", limits)
-      @limits[machine] = (1 + extra, gap)
+    :set_limits(machine, limits) => {
+      frontier.set_machine_limits(@spelled("machine{machine}"), limits.real())
+      @limits[machine] = limits
     }
     :set_crawl_delay(host, delay) => {
-      frontier.set_crawl_delay("host{host}", delay * 1s)
+      frontier.set_crawl_delay(@spelled("host{host}"), delay * 1s)
       @crawl_delays[host] = delay
     }
+    :spell(spelling) => @spelling = spelling
   }
 
   expect frontier.size == @waiting.size
@@ -148,37 +194,49 @@ fn Model.check_step(edit self, edit frontier: Frontier<Int>, step: Step) {
 }
 
 // Takes the steps, and then empties the frontier.
-fn check_run(steps: [Step]) {
-  var frontier = Frontier<Int>.new(policy), model = Model {}
+fn check_run(rules: Rules, steps: [Step]) {
+  var frontier = Frontier<Int>.new(rules.policy()), model = Model { rules }
   for step in steps { model.check_step(edit frontier, step) }
 
   while model.visits.count(visit => visit.ended is not none) < model.added {
     model.check_next(edit frontier)
     model.now += 1
     if model.visits.find_where(visit => visit.ended is none) is some(index) {
-      model.check_finish(edit frontier, index, 0, 0)
+      model.check_finish(edit frontier, index, Report {})
     }
   }
 
   expect frontier.next(time(model.now)) is :done
 }
 
-test "the frontier agrees with the model" (steps: List<Step>) { check_run(steps) }
+test "the frontier agrees with the model" (rules: Rules, steps: List<Step>) {
+  check_run(rules, steps)
+}
+
+fn random_limits(edit rng: random.Rng) -> Limits {
+  Limits { extra_open: if rng.below(2) == 0 { 0 } else { rng.below(4) }, gap: rng.below(4) }
+}
+
+fn random_step(edit rng: random.Rng) -> Step {
+  match rng.below(22) {
+    0..=3 => :add(rng.below(host_count), rng.below(4))
+    4..=8 => :next(0)
+    9 => :next(rng.below(4))
+    10..=12 => :pass(rng.below(4))
+    13..=15 => :finish(u8(rng.below(256)), Report {
+      clock_error: rng.below(5) - 2,
+      took: rng.below(5) - 1,
+      pause: rng.below(14) - 2,
+    })
+    16..=17 => :set_machine(rng.below(host_count), rng.below(machine_count))
+    18 => :set_limits(rng.below(machine_count), random_limits(edit rng))
+    19 => :set_crawl_delay(rng.below(host_count), rng.below(14) - 2)
+    else => :spell(Spelling.all[rng.below(Spelling.all.size)])
+  }
+}
 
 // Generated lists are short, and spend few of their steps on visits.
-test "the frontier agrees with the model on a long, busy run" (seed: u32) {
-  var rng = random.new(seed), steps = List<Step>()
-  for _ in 0..200 {
-    steps.push(match rng.below(20) {
-      0..=3 => :add(rng.below(host_count), rng.below(4))
-      4..=9 => :next
-      10..=12 => :pass(rng.below(4))
-      13..=15 => :finish(u8(rng.below(256)), rng.below(4), rng.below(12))
-      16..=17 => :set_machine(rng.below(host_count), rng.below(machine_count))
-      18 => :set_limits(rng.below(machine_count), rng.below(4), rng.below(4))
-      else => :set_crawl_delay(rng.below(host_count), rng.below(12))
-    })
-  }
-
-  check_run(steps)
+test "the frontier agrees with the model on a long, busy run" (rules: Rules, seed: u32) {
+  var rng = random.new(seed)
+  check_run(rules, List.filled_by(220, _ => random_step(edit rng)))
 }
