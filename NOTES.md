@@ -5,6 +5,7 @@
 - **Can a host change machines?** Here it can, since addresses change. It's on one machine at a time, so a host with several addresses has to be given one of them.
 - **What if a visit is never reported?** Here it stays open, and its host and its place on the machine stay taken. A timeout could open a second visit beside one that's only slow.
 - **May a long requested pause be cut short?** Here it never is. A caller who distrusts a server's pause has to limit it before reporting it.
+- **Should each frontier have an identity of its own?** Here it has none, so two that release the same host in the same microsecond, after the same number of visits, may give the same ticket. A random id would tell them apart, but every program that imports the package would then have to grant it `Random`.
 
 ## Rules that must always hold
 1. A host never has two visits open.
@@ -24,5 +25,4 @@
 - New limits and crawl delays apply at once, even to a gap or a rest that has begun.
 - Machines' names ignore case and final dots too. A visit names its host in lower case, with no final dot.
 - Priority is strict, so a steady supply of better items can keep a worse one waiting. Equal items aren't merged.
-- A ticket belongs to the frontier that gave it. Another frontier may mistake it for one of its own.
 - A policy with a negative time or factor, a `max_rest` below `min_rest` or a `max_open` below 1 is the caller's mistake, and panics where it's made.

@@ -49,6 +49,8 @@ This prints the shop and the news site at once, and the blog a second later, sin
 
 **Finish every visit, even one that fails,** or its host stays closed. To retry an item, add it again.
 
+Give a ticket to the frontier that it came from. Another one refuses it, unless that one has a visit open to the same host, released in the same microsecond and after the same number of visits, as a copy of the frontier would. Frontiers know nothing of each other's visits, so keep each host in just one.
+
 | Policy | Default | Meaning |
 |-|-|-|
 | `rest_factor` | 10 | A host rests this many times as long as its last visit took. |

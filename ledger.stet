@@ -6,10 +6,8 @@ import ./policy { MachineLimits, Policy }
 // Stands for the machine of every host that hasn't been given one. It has no limits.
 pub const unknown_machine = 0
 
-// Identifies an open visit. It's only meaningful to the frontier that it came from.
-pub type Ticket { internal readonly host: Size, serial: Int }
-
-pub Ticket is Equal
+// Tells a visit from the ledger's others. Another ledger may give out the same id.
+pub data VisitId { host: Size, serial: Int, started: MonotonicTime }
 
 pub type FinishError = not_open | negative_duration
 
@@ -238,7 +236,7 @@ pub fn Ledger.may_start(self, host: Size, now: MonotonicTime) -> Bool {
     and gap_end <= now
 }
 
-pub fn Ledger.start(edit self, host: Size, now: MonotonicTime) -> Ticket {
+pub fn Ledger.start(edit self, host: Size, now: MonotonicTime) -> VisitId {
   require @may_start(host, now)
 
   claim result.host == host and @open_visit(result) is some(visit) and visit.started == now
@@ -250,35 +248,35 @@ pub fn Ledger.start(edit self, host: Size, now: MonotonicTime) -> Ticket {
   @open_visits += 1
   @hosts[host].activity = :visiting(OpenVisit { serial, started: now, machines: [machine] })
   @machines[machine].enter(now)
-  Ticket { host, serial }
+  VisitId { host, serial, started: now }
 }
 
 // Closes a visit, and begins its host's rest. Returns the machines that it counted against.
 pub fn Ledger.finish(
   edit self,
-  ticket: Ticket,
+  visit_id: VisitId,
   ended: MonotonicTime,
   took: Duration,
   pause: Duration,
 ) -> ignorable List<Size> fails FinishError {
-  claim succeeds == ((old self).open_visit(ticket) is not none and took >= 0s)
+  claim succeeds == ((old self).open_visit(visit_id) is not none and took >= 0s)
   claim if fails { identical(self, old self) }
-  claim if succeeds and (old self).open_visit(ticket) is some(visit) {
+  claim if succeeds and (old self).open_visit(visit_id) is some(visit) {
     result == visit.machines
-      and @hosts[ticket.host].activity is :resting(rest)
+      and @hosts[visit_id.host].activity is :resting(rest)
       and rest.from == max(ended, visit.started + took)
       and rest.length == @policy.rest_after(took, pause)
       and every machine in result { @was_used_since(machine, rest.from) }
   }
 
-  claim if succeeds { @has_changed_only(old self, ticket.host, result) }
+  claim if succeeds { @has_changed_only(old self, visit_id.host, result) }
 
-  visit = @open_visit(ticket) else fail :not_open
+  visit = @open_visit(visit_id) else fail :not_open
   if took < 0s { fail :negative_duration }
 
   // A caller who passes a reading of the clock from before the visit mustn't shorten the rest.
   end = max(ended, visit.started + took)
-  @hosts[ticket.host].activity =
+  @hosts[visit_id.host].activity =
     :resting(Rest { from: end, length: @policy.rest_after(took, pause) })
   @open_visits -= 1
   for at, machine in visit.machines {
@@ -301,7 +299,7 @@ pub fn Ledger.finish(
   visit.machines
 }
 
-pub fn Ledger.open_visit(self, ticket: Ticket) -> OpenVisit? {
-  :visiting(visit) = (try @hosts.get(ticket.host)).activity else return none
-  if visit.serial == ticket.serial { visit } else { none }
+pub fn Ledger.open_visit(self, visit_id: VisitId) -> OpenVisit? {
+  :visiting(visit) = (try @hosts.get(visit_id.host)).activity else return none
+  if visit.serial == visit_id.serial and visit.started == visit_id.started { visit } else { none }
 }

@@ -3,10 +3,10 @@ import ./helpers { at }
 test "a host is closed during its visit, and rests from the end of it" {
   var ledger = Ledger.new(Policy {})
   host = ledger.add_host()
-  ticket = ledger.start(host, at(0s))
+  visit = ledger.start(host, at(0s))
   expect not ledger.may_start(host, at(24h))
 
-  ledger.finish(ticket, at(7s), 2s, 0s)
+  ledger.finish(visit, at(7s), 2s, 0s)
   expect not ledger.may_start(host, at(27s - 1us)) and ledger.may_start(host, at(27s))
 }
 
@@ -17,7 +17,7 @@ test "an end that's too early to be true doesn't shorten the rest" {
   expect ledger.host_ready_at(host) == at(22s)
 }
 
-test "a used ticket can't close the host's next visit" {
+test "a finished visit's id can't close the host's next visit" {
   var ledger = Ledger.new(Policy {})
   host = ledger.add_host()
   first = ledger.start(host, at(0s))
@@ -31,7 +31,7 @@ test "a used ticket can't close the host's next visit" {
 
 test "a report of a negative time is refused, and can be made again" {
   var ledger = Ledger.new(Policy {})
-  ticket = ledger.start(ledger.add_host(), at(0s))
-  expect ledger.finish(ticket, at(1s), -1s, 0s) fails :negative_duration
-  expect ledger.finish(ticket, at(1s), 1s, 0s) succeeds
+  visit = ledger.start(ledger.add_host(), at(0s))
+  expect ledger.finish(visit, at(1s), -1s, 0s) fails :negative_duration
+  expect ledger.finish(visit, at(1s), 1s, 0s) succeeds
 }

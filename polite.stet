@@ -8,14 +8,19 @@ pub module
 part terms
 
 import ./lane { Offer, Rank }
-import ./ledger { Ledger }
+import ./ledger { Ledger, VisitId }
 import ./policy
 import ./schedule { Schedule }
 
 pub type Policy = policy.Policy
 pub type MachineLimits = policy.MachineLimits
-pub type Ticket = ledger.Ticket
 pub type FinishError = ledger.FinishError
+
+// Identifies an open visit. Every frontier numbers its hosts and visits alike, so it's the host's
+// name and the time of the release that tell it from another frontier's ticket.
+pub type Ticket { host_name: Text, id: VisitId }
+
+pub Ticket is Equal
 
 // Permission to visit a host for one item. Give its ticket to `finish`, however the visit goes.
 pub data Visit<Item: Owned> { host: Text, item: Item, priority: Int, ticket: Ticket }
@@ -91,10 +96,13 @@ pub fn Frontier.next(edit self, now: MonotonicTime) -> Next<Item> {
 
   claim @schedule.now == time
   claim if before.is_valid() and result is :visit(visit) {
-    before.ledger.is_polite(visit.ticket.host, time)
+    before.ledger.is_polite(visit.ticket.id.host, time)
   }
 
-  claim if before.is_valid() and result is :visit(visit) { before.is_best(visit.ticket.host, time) }
+  claim if before.is_valid() and result is :visit(visit) {
+    before.is_best(visit.ticket.id.host, time)
+  }
+
   claim if before.is_valid() and result is :visit(visit) { @has_released(before, visit) }
   claim if before.is_valid() and result is :wait_until(until) {
     until > time and before.is_first_due(until)
@@ -133,17 +141,20 @@ pub fn Frontier.finish(
   took: Duration,
   pause: Duration = 0s,
 ) fails FinishError {
-  claim succeeds == ((old @ledger).open_visit(ticket) is not none and took >= 0s)
+  claim succeeds == ((old self).is_open(ticket) and took >= 0s)
   claim if fails { identical(self, old self) }
-  claim if succeeds and (old @ledger).open_visit(ticket) is some(visit) {
-    @ledger.hosts[ticket.host].activity is :resting(rest)
+  claim if succeeds and (old @ledger).open_visit(ticket.id) is some(visit) {
+    @ledger.hosts[ticket.id.host].activity is :resting(rest)
       and rest.from == max(ended, visit.started + took)
       and rest.length == @ledger.policy.rest_after(took, pause)
-      and @ledger.has_changed_only(old @ledger, ticket.host, visit.machines)
+      and @ledger.has_changed_only(old @ledger, ticket.id.host, visit.machines)
       and every machine in visit.machines { @ledger.was_used_since(machine, rest.from) }
   }
 
-  machines = @ledger.finish(ticket, ended, took, pause)
+  host = ticket.id.host
+  if host >= @host_names.size or @host_names.key_at(host) != ticket.host_name { fail :not_open }
+
+  machines = @ledger.finish(ticket.id, ended, took, pause)
   spec finished = self
   for at, machine in machines {
     invariant @schedule.has_offers_of(finished.schedule)
@@ -160,7 +171,7 @@ pub fn Frontier.finish(
     @update_lane(machine)
   }
 
-  @update_offer(ticket.host)
+  @update_offer(host)
 }
 
 // States which machine a host is on, by any name that its hosts have in common, such as an IP
@@ -206,16 +217,17 @@ fn Frontier.release(edit self, host: Size) -> Visit<Item> {
   claim if (old self).is_valid() { @has_sound_backlogs() }
   claim if (old self).is_valid() { @has_current_lanes() }
   claim if (old self).is_valid() { @has_current_offers() }
-  claim result.ticket.host == host and @schedule.now == old @schedule.now
+  claim result.ticket.id.host == host and @schedule.now == old @schedule.now
   claim (old @ledger).is_polite(host, @schedule.now)
   claim @has_released(old self, result)
 
-  ticket = @ledger.start(host, @schedule.now)
+  id = @ledger.start(host, @schedule.now)
   Entry { rank, item } = @backlogs[host].pop(goes_before) else panic("an offer has an item")
   @size -= 1
   @update_lane(@ledger.machine_of(host))
   @update_offer(host)
-  Visit { host: @host_names.key_at(host), item, priority: rank.priority(), ticket }
+  host_name = @host_names.key_at(host)
+  Visit { host: host_name, item, priority: rank.priority(), ticket: Ticket { host_name, id } }
 }
 
 fn Frontier.update_offer(edit self, host: Size) {

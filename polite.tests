@@ -92,6 +92,32 @@ fn frontier_of(hosts: [Str]) -> Frontier<Text> {
   frontier
 }
 
+test "another frontier's ticket for a different host or time doesn't close a visit" {
+  (host, started) = each(("b", 0s), ("a", 1us), ("b", 1us))
+  var frontier = frontier_of(["a", "a"]), other = frontier_of([host])
+  real = expect_visit(edit frontier, 0s, "a")
+  foreign = expect_visit(edit other, started, host)
+  expect frontier.finish(foreign, at(1s), 0s) fails :not_open
+  expect frontier.next(at(1h)) is :busy
+  expect frontier.finish(real, at(1h), 0s) succeeds
+  expect other.finish(foreign, at(1h), 0s) succeeds
+}
+
+// This is the limit that README.md gives.
+test "frontiers that release the same host at the same time and turn give the same ticket" {
+  var frontier = frontier_of(["a"]), twin = frontier_of(["a"])
+  expect expect_visit(edit frontier, 0s, "a") == expect_visit(edit twin, 0s, "a")
+}
+
+test "a used ticket can't close a later visit that began at the same time" {
+  var frontier = Frontier<Text>.new(Policy { min_rest: 0s })
+  for item in ["one", "two"] { frontier.add("a", item) }
+  used = expect_visit(edit frontier, 0s, "one")
+  frontier.finish(used, at(0s), 0s)
+  _ = expect_visit(edit frontier, 0s, "two")
+  expect frontier.finish(used, at(0s), 0s) fails :not_open
+}
+
 test "hosts on one machine take turns, and don't hold up others" {
   var frontier = frontier_of(["a", "b", "c"])
   for host in ["a", "b"] { frontier.set_machine(host, "shared") }

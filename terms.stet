@@ -72,16 +72,27 @@ spec fn Frontier.is_best(self, host: Size, now: MonotonicTime) -> Bool {
 
 // Whether the visit holds its host's front item, only that item has left, and the visit is open.
 spec fn Frontier.has_released(self, before: Frontier<Item>, visit: Visit<Item>) -> Bool {
-  host = visit.ticket.host
+  host = visit.ticket.id.host
   best = before.backlog(host).first() else return false
   identical(visit.item, best.item)
     and visit.priority == best.rank.priority()
     and visit.host == before.host_names.key_at(host)
     and is_permutation(@backlog(host) + [best], before.backlog(host))
     and @has_backlogs_of(before, apart_from: host)
-    and @ledger.open_visit(visit.ticket) is some(open)
-    and open.started == @schedule.now
+    and @is_open(visit.ticket)
+    and visit.ticket.host_name == visit.host
+    and visit.ticket.id.started == @schedule.now
     and @ledger.has_changed_only(before.ledger, host, [before.ledger.machine_of(host)])
+}
+
+// Whether the host that a ticket names has a visit open, with the ticket's number and start.
+spec fn Frontier.is_open(self, ticket: Ticket) -> Bool {
+  ticket.id.host < @host_names.size
+    and @host_names.key_at(ticket.id.host) == ticket.host_name
+    and @ledger.hosts.get(ticket.id.host) is some(host)
+    and host.activity is :visiting(visit)
+    and visit.serial == ticket.id.serial
+    and visit.started == ticket.id.started
 }
 
 spec fn Frontier.is_first_due(self, time: MonotonicTime) -> Bool {
