@@ -44,12 +44,12 @@ pub type Frontier<Item: Owned> {
   arrivals: Int = 0,
   pub readonly size: Int = 0,  // The number of items that are waiting.
 }
-  claim every pub method {
-    if (old self).is_valid() { @is_valid() }
-  }
-  claim every pub method {
-    if (old self).is_valid() { @keeps_names_of(old self) }
-  }
+  // The frontier's parts agree.
+  claim @has_matching_ids()
+  claim @has_sound_backlogs()
+  claim @has_current_lanes()
+  claim @has_current_offers()
+  claim every pub method { @keeps_names_of(old self) }
   // Only `add` and `next` change the items, only `finish` closes a visit, and only a new visit
   // replaces a rest.
   claim every pub method except [add] { @arrivals == old @arrivals }
@@ -61,7 +61,7 @@ pub type Frontier<Item: Owned> {
   }
 
 pub fn Frontier.new(policy: Policy = Policy {}) -> Frontier<Item> {
-  claim result.is_valid() and result.backlogs.size == 0 and result.ledger.policy == policy
+  claim result.backlogs.size == 0 and result.ledger.policy == policy
 
   var schedule = Schedule.new()
   schedule.add_lane()  // For the hosts whose machine is unknown.
@@ -70,22 +70,19 @@ pub fn Frontier.new(policy: Policy = Policy {}) -> Frontier<Item> {
 
 // Adds an item for a host. Higher priorities go first, and equal ones go in the order added.
 pub fn Frontier.add(edit self, host: Str, take item: Item, priority: Int = 0) {
-  claim if (old self).is_valid() {
-    @host_names.position(canonical(host)) is some(id)
-      and is_permutation(
-        @backlog(id),
-        (old self).backlog(id) + [Entry { rank: Rank.of(priority, old @arrivals), item: old item }],
-      )
-      and @has_backlogs_of(old self, apart_from: id)
-  }
-
+  claim @host_names.position(canonical(host)) is some(id)
+    and is_permutation(
+      @backlog(id),
+      (old self).backlog(id) + [Entry { rank: Rank.of(priority, old @arrivals), item: old item }],
+    )
+    and @has_backlogs_of(old self, apart_from: id)
   claim @arrivals == old @arrivals + 1
 
   id = @host_id(host)
   @backlogs[id].push(Entry { rank: Rank.of(priority, @arrivals), item }, goes_before)
   @arrivals += 1
   @size += 1
-  @update_offer(id)
+  update_offer(edit @schedule, @ledger, id, @backlogs[id])
 }
 
 // Releases the best item that may be visited now, or else says what to wait for. A time that's
@@ -95,35 +92,22 @@ pub fn Frontier.next(edit self, now: MonotonicTime) -> Next<Item> {
   spec time = max(before.schedule.now, now)
 
   claim @schedule.now == time
-  claim if before.is_valid() and result is :visit(visit) {
-    before.ledger.is_polite(visit.ticket.id.host, time)
-  }
+  claim if result is :visit(visit) { before.ledger.is_polite(visit.ticket.id.host, time) }
 
-  claim if before.is_valid() and result is :visit(visit) {
-    before.is_best(visit.ticket.id.host, time)
-  }
+  claim if result is :visit(visit) { before.is_best(visit.ticket.id.host, time) }
 
-  claim if before.is_valid() and result is :visit(visit) { @has_released(before, visit) }
-  claim if before.is_valid() and result is :wait_until(until) {
-    until > time and before.is_first_due(until)
-  }
+  claim if result is :visit(visit) { @has_released(before, visit) }
+  claim if result is :wait_until(until) { until > time and before.is_first_due(until) }
 
-  claim if before.is_valid() and result is :busy {
-    before.has_nothing_due() and before.has_open_visit()
-  }
+  claim if result is :busy { before.has_nothing_due() and before.has_open_visit() }
 
-  claim if before.is_valid() and result is :done {
-    before.size == 0 and not before.has_open_visit()
-  }
+  claim if result is :done { before.size == 0 and not before.has_open_visit() }
 
   claim result is :visit(_) or identical(self, Frontier { ..before, schedule: @schedule })
 
   @schedule.advance(now)
-  prove if before.is_valid() { @is_valid() }
-  prove if before.is_valid() {
-    every host in 0..@backlogs.size {
-      before.due_at(host) == @schedule.due_at(@ledger.hosts[host].machine, host)
-    }
+  prove every host in 0..@backlogs.size {
+    before.due_at(host) == @schedule.due_at(@ledger.hosts[host].machine, host)
   }
 
   if @schedule.best() is some(choice) { return :visit(@release(choice.host)) }
@@ -168,25 +152,20 @@ pub fn Frontier.finish(
         }
     }
 
-    @update_lane(machine)
+    update_lane(edit @schedule, @ledger, machine)
   }
 
-  @update_offer(host)
+  update_offer(edit @schedule, @ledger, host, @backlogs[host])
 }
 
 // States which machine a host is on, by any name that its hosts have in common, such as an IP
 // address. The host's open or last visit counts against that machine from now on.
 pub fn Frontier.set_machine(edit self, host: Str, machine: Str) {
-  claim if (old self).is_valid() {
-    @host_named(host) is some(state) and @machine_ids.get(canonical(machine)) == state.machine
-  }
+  claim @host_named(host) is some(state) and @machine_ids.get(canonical(machine)) == state.machine
 
   id = @host_id(host)
   machine_id = @machine_id(machine)
-  @schedule.set_offer(@ledger.machine_of(id), id, none)
-  @ledger.set_machine(id, machine_id)
-  @update_lane(machine_id)
-  @update_offer(id)
+  @move_host(id, machine_id)
 }
 
 // Gives a machine its own limits in place of the policy's. They apply at once, even to a gap that
@@ -196,7 +175,7 @@ pub fn Frontier.set_machine_limits(edit self, machine: Str, limits: MachineLimit
 
   id = @machine_id(machine)
   @ledger.set_limits(id, limits)
-  @update_lane(id)
+  update_lane(edit @schedule, @ledger, id)
 }
 
 // Sets a pause that a host has asked for after every visit, as with Crawl-delay in robots.txt. It
@@ -206,17 +185,13 @@ pub fn Frontier.set_crawl_delay(edit self, host: Str, delay: Duration) {
 
   id = @host_id(host)
   @ledger.set_crawl_delay(id, delay)
-  @update_offer(id)
+  update_offer(edit @schedule, @ledger, id, @backlogs[id])
 }
 
 // Returns the number of visits that have been released and not yet finished.
 pub fn Frontier.open_visits(self) -> Int { @ledger.open_visits }
 
 fn Frontier.release(edit self, host: Size) -> Visit<Item> {
-  claim if (old self).is_valid() { @has_matching_ids() }
-  claim if (old self).is_valid() { @has_sound_backlogs() }
-  claim if (old self).is_valid() { @has_current_lanes() }
-  claim if (old self).is_valid() { @has_current_offers() }
   claim result.ticket.id.host == host and @schedule.now == old @schedule.now
   claim (old @ledger).is_polite(host, @schedule.now)
   claim @has_released(old self, result)
@@ -224,22 +199,40 @@ fn Frontier.release(edit self, host: Size) -> Visit<Item> {
   id = @ledger.start(host, @schedule.now)
   Entry { rank, item } = @backlogs[host].pop(goes_before) else panic("an offer has an item")
   @size -= 1
-  @update_lane(@ledger.machine_of(host))
-  @update_offer(host)
+  update_lane(edit @schedule, @ledger, @ledger.machine_of(host))
+  update_offer(edit @schedule, @ledger, host, @backlogs[host])
   host_name = @host_names.key_at(host)
   Visit { host: host_name, item, priority: rank.priority(), ticket: Ticket { host_name, id } }
 }
 
-fn Frontier.update_offer(edit self, host: Size) {
-  @schedule.set_offer(@ledger.machine_of(host), host, @offer(host))
+fn Frontier.move_host(edit self, host: Size, machine: Size) {
+  claim identical(self, Frontier { ..old self, ledger: @ledger, schedule: @schedule })
+  claim @ledger.hosts.get(host)?.machine == machine
+  claim @ledger.keeps_open_visits_of(old @ledger)
+
+  @schedule.set_offer(@ledger.machine_of(host), host, none)
+  @ledger.set_machine(host, machine)
+  update_lane(edit @schedule, @ledger, machine)
+  update_offer(edit @schedule, @ledger, host, @backlogs[host])
 }
 
-fn Frontier.update_lane(edit self, machine: Size) {
-  @schedule.set_opens_at(machine, @ledger.machine_ready_at(machine))
+// These two bring the schedule up to date. They take the frontier's parts, since a whole frontier
+// can't be passed on while those disagree.
+fn update_offer<Item: Owned>(
+  edit schedule: Schedule,
+  ledger: Ledger,
+  host: Size,
+  backlog: Heap<Entry<Item>>,
+) {
+  schedule.set_offer(ledger.machine_of(host), host, offer(ledger, host, backlog))
 }
 
-fn Frontier.offer(self, host: Size) -> Offer? {
-  Offer { rank: (try @backlogs[host].peek()).rank, ready_at: try @ledger.host_ready_at(host) }
+fn update_lane(edit schedule: Schedule, ledger: Ledger, machine: Size) {
+  schedule.set_opens_at(machine, ledger.machine_ready_at(machine))
+}
+
+fn offer<Item: Owned>(ledger: Ledger, host: Size, backlog: Heap<Entry<Item>>) -> Offer? {
+  Offer { rank: (try backlog.peek()).rank, ready_at: try ledger.host_ready_at(host) }
 }
 
 // Returns a host's id, and adds the host if it's new.

@@ -2,11 +2,6 @@
 
 part of polite
 
-// The frontier's parts agree. This is true of a new one, and every method keeps it so.
-spec fn Frontier.is_valid(self) -> Bool {
-  @has_matching_ids() and @has_sound_backlogs() and @has_current_lanes() and @has_current_offers()
-}
-
 spec fn Frontier.has_matching_ids(self) -> Bool {
   @host_names.size == @backlogs.size
     and @ledger.hosts.size == @backlogs.size
@@ -124,11 +119,9 @@ spec fn Frontier.keeps_names_of(self, before: Frontier<Item>) -> Bool {
 
 // With no visit open, no machine is full, so any item that's waiting is due at some time.
 proof fn nothing_waits_when_idle<Item: Owned>(frontier: Frontier<Item>) {
-  claim if frontier.is_valid() and frontier.has_nothing_due() and not frontier.has_open_visit() {
-    frontier.size == 0
-  }
+  claim if frontier.has_nothing_due() and not frontier.has_open_visit() { frontier.size == 0 }
 
-  if frontier.is_valid() and frontier.has_nothing_due() and not frontier.has_open_visit() {
+  if frontier.has_nothing_due() and not frontier.has_open_visit() {
     prove every machine in frontier.ledger.machines { machine.open_visits == 0 }
   }
 }
