@@ -105,6 +105,24 @@ pub spec fn Ledger.was_used_since(self, machine: Int, time: MonotonicTime) -> Bo
   @machines.get(machine) is some(state) and state.last_used is some(last) and last >= time
 }
 
+// A host that hasn't been added yet counts as a new one, so adding it changes nothing.
+pub spec fn Ledger.host(self, id: Int) -> Host {
+  @hosts.get(id) else Host { activity: :unvisited, machine: unknown_machine, crawl_delay: 0s }
+}
+
+// The same goes for a machine.
+pub spec fn Ledger.machine(self, id: Int) -> Machine {
+  @machines.get(id) else Machine { limits: @policy.machine_limits, open_visits: 0, last_used: none }
+}
+
+pub spec fn Ledger.has_hosts_of(self, before: Ledger, apart_from: Int?) -> Bool {
+  every id: Size { apart_from == id or @host(id) == before.host(id) }
+}
+
+pub spec fn Ledger.has_machines_of(self, before: Ledger, apart_from: Int?) -> Bool {
+  every id: Size { apart_from == id or @machine(id) == before.machine(id) }
+}
+
 // Whether all that has changed is this host's activity, and the use of these machines.
 pub spec fn Ledger.has_changed_only(self, before: Ledger, host: Size, machines: [Size]) -> Bool {
   @policy == before.policy

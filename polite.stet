@@ -8,7 +8,7 @@ pub module
 part terms
 
 import ./lane { Offer, Rank }
-import ./ledger { Ledger, VisitId }
+import ./ledger { Host, Ledger, Machine, VisitId }
 import ./policy
 import ./schedule { Schedule }
 
@@ -49,6 +49,10 @@ pub type Frontier<Item: Owned> {
   claim @has_sound_backlogs()
   claim @has_current_lanes()
   claim @has_current_offers()
+  // Two names never share a machine, and a name never changes its meaning.
+  claim every name, id in @machine_ids {
+    every other, other_id in @machine_ids { name == other or id != other_id }
+  }
   claim every pub method { @keeps_names_of(old self) }
   // Only `add` and `next` change the items, only `finish` closes a visit, and only a new visit
   // replaces a rest.
@@ -56,8 +60,20 @@ pub type Frontier<Item: Owned> {
   claim every pub method except [add, next] { @has_backlogs_of(old self, apart_from: none) }
   claim every pub method except [finish] { @ledger.keeps_open_visits_of(old @ledger) }
   claim every pub method except [next] { @ledger.keeps_rests_of(old @ledger) }
+  // A setting lasts until its own call changes it.
+  claim every pub method { @ledger.policy == old @ledger.policy }
   claim every pub method except [set_machine] {
-    every id, was in old @ledger.hosts { @ledger.hosts[id].machine == was.machine }
+    every id: Size { @ledger.host(id).machine == (old @ledger).host(id).machine }
+  }
+  claim every pub method except [set_machine_limits] {
+    every id: Size {
+      @ledger.machine(id).limits == (old @ledger).machine(id).limits
+    }
+  }
+  claim every pub method except [set_crawl_delay] {
+    every id: Size {
+      @ledger.host(id).crawl_delay == (old @ledger).host(id).crawl_delay
+    }
   }
 
 pub fn Frontier.new(policy: Policy = Policy {}) -> Frontier<Item> {
@@ -77,6 +93,8 @@ pub fn Frontier.add(edit self, host: Str, take item: Item, priority: Int = 0) {
     )
     and @has_backlogs_of(old self, apart_from: id)
   claim @arrivals == old @arrivals + 1
+  claim @ledger.has_hosts_of(old @ledger, apart_from: none)
+  claim @ledger.has_machines_of(old @ledger, apart_from: none)
 
   id = @host_id(host)
   @backlogs[id].push(Entry { rank: Rank.of(priority, @arrivals), item }, goes_before)
@@ -171,7 +189,10 @@ pub fn Frontier.set_machine(edit self, host: Str, machine: Str) {
 // Gives a machine its own limits in place of the policy's. They apply at once, even to a gap that
 // has begun.
 pub fn Frontier.set_machine_limits(edit self, machine: Str, limits: MachineLimits) {
-  claim @machine_ids.get(canonical(machine)) is some(id) and @ledger.machines[id].limits == limits
+  claim @machine_ids.get(canonical(machine)) is some(id)
+    and @ledger.machine(id) == Machine { ..(old @ledger).machine(id), limits }
+    and @ledger.has_machines_of(old @ledger, apart_from: id)
+  claim @ledger.has_hosts_of(old @ledger, apart_from: none)
 
   id = @machine_id(machine)
   @ledger.set_limits(id, limits)
@@ -181,7 +202,10 @@ pub fn Frontier.set_machine_limits(edit self, machine: Str, limits: MachineLimit
 // Sets a pause that a host has asked for after every visit, as with Crawl-delay in robots.txt. It
 // replaces any earlier one, and applies at once, even to a rest that has begun.
 pub fn Frontier.set_crawl_delay(edit self, host: Str, delay: Duration) {
-  claim @host_named(host)?.crawl_delay == delay
+  claim @host_names.position(canonical(host)) is some(id)
+    and @ledger.host(id) == Host { ..(old @ledger).host(id), crawl_delay: delay }
+    and @ledger.has_hosts_of(old @ledger, apart_from: id)
+  claim @ledger.has_machines_of(old @ledger, apart_from: none)
 
   id = @host_id(host)
   @ledger.set_crawl_delay(id, delay)
@@ -259,8 +283,19 @@ fn Frontier.machine_id(edit self, name: Str) -> Size {
 
 // DNS ignores case and a final dot, so such spellings mustn't get a visit each.
 fn canonical(name: Str) -> Text {
+  // Nothing else is ignored, or unrelated hosts would wait for each other.
+  claim result.size <= name.size and result.bytes == name.lower_ascii().bytes[..result.size]
+  claim every at in result.size..name.size { name[at] == '.' }
+  claim not result.ends_with(".")
+
   var key = name.lower_ascii()
-  while key.ends_with(".") { _ = key.pop() }
+  while key.ends_with(".") {
+    invariant key.size <= name.size and key.bytes == name.lower_ascii().bytes[..key.size]
+    invariant every at in key.size..name.size { name[at] == '.' }
+
+    key.truncate(key.size - 1)
+  }
+
   key
 }
 

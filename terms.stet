@@ -108,13 +108,17 @@ spec fn Frontier.host_named(self, name: Str) -> ledger.Host? {
   @ledger.hosts.get(try @host_names.position(canonical(name)))
 }
 
-// Whether each host and machine that had a name still goes by it.
+// Whether each host and machine that had a name still goes by it, and each new name is a new
+// machine.
 spec fn Frontier.keeps_names_of(self, before: Frontier<Item>) -> Bool {
   @host_names.size >= before.host_names.size
     and (every id in 0..before.host_names.size {
       @host_names.key_at(id) == before.host_names.key_at(id)
     })
-    and every name, id in before.machine_ids { @machine_ids.get(name) == id }
+    and (every name, id in before.machine_ids { @machine_ids.get(name) == id })
+    and every name, id in @machine_ids {
+      before.machine_ids.has(name) or id >= before.ledger.machines.size
+    }
 }
 
 // With no visit open, no machine is full, so any item that's waiting is due at some time.
