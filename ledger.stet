@@ -136,6 +136,47 @@ pub spec fn Ledger.has_changed_only(self, before: Ledger, host: Size, machines: 
     }
 }
 
+// Whether just these machines have been used since `before`, and at just this time, if any.
+pub spec fn Ledger.has_used(self, before: Ledger, machines: [Size], when: MonotonicTime?) -> Bool {
+  every id: Size {
+    @machine(id).last_used
+      == if when is some(time) and machines.has(id) {
+        max(before.machine(id).last_used else time, time)
+      } else {
+        before.machine(id).last_used
+      }
+  }
+}
+
+// Whether this visit has opened, and counts against its host's machine and no other.
+pub spec fn Ledger.has_started(self, before: Ledger, id: VisitId) -> Bool {
+  machine = before.host(id.host).machine
+  @host(id.host).activity is :visiting(visit)
+    and visit.serial == id.serial
+    and visit.started == id.started
+    and visit.machines == [machine]
+    and @has_changed_only(before, id.host, [machine])
+    and @has_used(before, [machine], id.started)
+}
+
+// Whether only this host has moved, and its open or last visit now counts against this machine as
+// well as those that it did.
+pub spec fn Ledger.has_moved(self, before: Ledger, id: Size, machine: Size) -> Bool {
+  was = before.host(id)
+  host = @host(id)
+  host == Host { ..was, machine, activity: host.activity }
+    and @has_hosts_of(before, apart_from: id)
+    and @has_used(before, [machine], was.last_used())
+    and if was.activity is :visiting(visit) and not visit.machines.has(machine) {
+      host.activity is :visiting(still)
+        and still.serial == visit.serial
+        and still.started == visit.started
+        and still.machines == visit.machines + [machine]
+    } else {
+      host.activity == was.activity
+    }
+}
+
 // Whether each visit that was open still is, and counts against the machines that it did.
 pub spec fn Ledger.keeps_open_visits_of(self, before: Ledger) -> Bool {
   every id, was in before.hosts {
@@ -156,7 +197,7 @@ pub spec fn Ledger.keeps_rests_of(self, before: Ledger) -> Bool {
 }
 
 // Whether a visit at this time would crowd neither the host nor its machine. This goes by the
-// hosts' own records, and not by the totals that `may_start` uses.
+// hosts' own records, and also by the machine's last use, which covers those that have moved away.
 pub spec fn Ledger.is_polite(self, id: Size, now: MonotonicTime) -> Bool {
   host = @hosts.get(id) else return false
   has_rested = match host.activity {
@@ -168,11 +209,29 @@ pub spec fn Ledger.is_polite(self, id: Size, now: MonotonicTime) -> Bool {
   limits = @machines.get(host.machine)?.limits else return has_rested
   has_rested
     and @hosts.count(other => other.occupies(host.machine)) < limits.max_open
+    and (if @machine(host.machine).last_used is some(time) { now >= time + limits.gap })
     and every other in @hosts {
       if other.machine == host.machine and other.last_used() is some(time) {
         now >= time + limits.gap
       }
     }
+}
+
+// The first time that a host's own rest and its own machine allow a visit, or none if one has to
+// end first. It calls none of the code that works this out, so that a slip there can't change it.
+pub spec fn Ledger.ready_at(self, id: Int) -> MonotonicTime? {
+  host = @host(id)
+  rested = match host.activity {
+    :unvisited => MonotonicTime.distant_past()
+    :visiting(_) => return none
+    :resting(rest) => max(rest.from + rest.length, rest.from + host.crawl_delay)
+  }
+
+  if host.machine == unknown_machine { return rested }
+  machine = @machine(host.machine)
+  limits = machine.limits else return rested
+  if @hosts.count(other => other.occupies(host.machine)) >= limits.max_open { return none }
+  if machine.last_used is some(time) { max(rested, time + limits.gap) } else { rested }
 }
 
 pub fn Ledger.new(policy: Policy) -> Ledger { Ledger { policy } }
@@ -209,6 +268,7 @@ pub fn Ledger.machine_of(self, host: Size) -> Size {
 // Puts a host on a machine, and counts the host's open or last visit against that machine.
 pub fn Ledger.set_machine(edit self, host: Size, machine: Size) {
   require machine < @machines.size
+  claim @has_moved(old self, host, machine)
 
   @hosts[host].machine = machine
   match edit @hosts[host].activity {
@@ -246,6 +306,7 @@ pub fn Ledger.host_ready_at(self, host: Size) -> MonotonicTime? {
 
 pub fn Ledger.may_start(self, host: Size, now: MonotonicTime) -> Bool {
   claim if result { @is_polite(host, now) }
+  claim result == (@ready_at(host) is some(time) and time <= now)
   claim if @machine_of(host) == unknown_machine and @is_polite(host, now) { result }
 
   @host_ready_at(host) is some(rest_end)
@@ -257,8 +318,7 @@ pub fn Ledger.may_start(self, host: Size, now: MonotonicTime) -> Bool {
 pub fn Ledger.start(edit self, host: Size, now: MonotonicTime) -> VisitId {
   require @may_start(host, now)
 
-  claim result.host == host and @open_visit(result) is some(visit) and visit.started == now
-  claim @has_changed_only(old self, host, [@machine_of(host)])
+  claim result.host == host and result.started == now and @has_started(old self, result)
 
   machine = @machine_of(host)
   serial = @next_serial
@@ -284,7 +344,7 @@ pub fn Ledger.finish(
       and @hosts[visit_id.host].activity is :resting(rest)
       and rest.from == max(ended, visit.started + took)
       and rest.length == @policy.rest_after(took, pause)
-      and every machine in result { @was_used_since(machine, rest.from) }
+      and @has_used(old self, result, rest.from)
   }
 
   claim if succeeds { @has_changed_only(old self, visit_id.host, result) }

@@ -150,7 +150,7 @@ pub fn Frontier.finish(
       and rest.from == max(ended, visit.started + took)
       and rest.length == @ledger.policy.rest_after(took, pause)
       and @ledger.has_changed_only(old @ledger, ticket.id.host, visit.machines)
-      and every machine in visit.machines { @ledger.was_used_since(machine, rest.from) }
+      and @ledger.has_used(old @ledger, visit.machines, rest.from)
   }
 
   host = ticket.id.host
@@ -179,7 +179,9 @@ pub fn Frontier.finish(
 // States which machine a host is on, by any name that its hosts have in common, such as an IP
 // address. The host's open or last visit counts against that machine from now on.
 pub fn Frontier.set_machine(edit self, host: Str, machine: Str) {
-  claim @host_named(host) is some(state) and @machine_ids.get(canonical(machine)) == state.machine
+  claim @host_names.position(canonical(host)) is some(id)
+    and @machine_ids.get(canonical(machine)) is some(machine_id)
+    and @ledger.has_moved(old @ledger, id, machine_id)
 
   id = @host_id(host)
   machine_id = @machine_id(machine)
@@ -231,7 +233,7 @@ fn Frontier.release(edit self, host: Size) -> Visit<Item> {
 
 fn Frontier.move_host(edit self, host: Size, machine: Size) {
   claim identical(self, Frontier { ..old self, ledger: @ledger, schedule: @schedule })
-  claim @ledger.hosts.get(host)?.machine == machine
+  claim @ledger.has_moved(old @ledger, host, machine)
   claim @ledger.keeps_open_visits_of(old @ledger)
 
   @schedule.set_offer(@ledger.machine_of(host), host, none)

@@ -48,7 +48,7 @@ spec fn Frontier.has_backlogs_of(self, other: Frontier<Item>, apart_from: Int?) 
 // The time from which one of a host's items may be released, if nothing changes before then.
 spec fn Frontier.due_at(self, host: Size) -> MonotonicTime? {
   if @backlog(host).size == 0 { return none }
-  max(try @ledger.host_ready_at(host), try @ledger.machine_ready_at(@ledger.machine_of(host)))
+  @ledger.ready_at(host)
 }
 
 // Whether this host's front item is at least as good as each item that's due, on any host.
@@ -77,7 +77,7 @@ spec fn Frontier.has_released(self, before: Frontier<Item>, visit: Visit<Item>) 
     and @is_open(visit.ticket)
     and visit.ticket.host_name == visit.host
     and visit.ticket.id.started == @schedule.now
-    and @ledger.has_changed_only(before.ledger, host, [before.ledger.machine_of(host)])
+    and @ledger.has_started(before.ledger, visit.ticket.id)
 }
 
 // Whether the host that a ticket names has a visit open, with the ticket's number and start.
@@ -102,10 +102,6 @@ spec fn Frontier.has_nothing_due(self) -> Bool {
 
 spec fn Frontier.has_open_visit(self) -> Bool {
   any host in @ledger.hosts { host.activity is :visiting(_) }
-}
-
-spec fn Frontier.host_named(self, name: Str) -> ledger.Host? {
-  @ledger.hosts.get(try @host_names.position(canonical(name)))
 }
 
 // Whether each host and machine that had a name still goes by it, and each new name is a new
