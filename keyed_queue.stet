@@ -6,7 +6,7 @@ pub type KeyedQueue<K: Key + Ordered + Plain> {
   keys: Map<Size, K>,
   order: sorted.SortedMap<(K, Size), ()>,
 }
-  claim @order.is_valid()
+  claim @order.is_valid() and @order.size == @keys.size
   claim every id, key in @keys { @order.has((key, id)) }
   claim every entry in @order.entries() { @keys.get(entry.key.1) == entry.key.0 }
 
@@ -20,10 +20,13 @@ pub fn KeyedQueue.new() -> KeyedQueue<K> {
 
 pub fn KeyedQueue.key(self, id: Size) -> K? { @keys.get(id) }
 
+pub spec fn KeyedQueue.count(self) -> Int { @keys.size }
+
 // Gives an id a new key, or takes it out of the queue if the key is none.
 pub fn KeyedQueue.set(edit self, id: Size, key: K?) {
   claim @key(id) == key
   claim every other: Size { other == id or @key(other) == (old self).key(other) }
+  claim never panics
 
   previous = @key(id)
   if previous == key { return }
@@ -31,7 +34,7 @@ pub fn KeyedQueue.set(edit self, id: Size, key: K?) {
 
   if key is some(fresh) {
     @keys[id] = fresh
-    _ = @order.put((fresh, id), ())
+    insert(edit @order, fresh, id)
   } else {
     @keys.swap_remove(id)
   }
@@ -46,4 +49,12 @@ pub fn KeyedQueue.front(self) -> Front<K>? {
 
   (key, id) = (try @order.first()).key
   Front { id, key }
+}
+
+fn insert<K: Key + Ordered + Plain>(edit order: sorted.SortedMap<(K, Size), ()>, key: K, id: Size) {
+  // A SortedMap panics at this size. The prover only rules that out if a `require` says so.
+  require order.size < 1 << 48
+  claim never panics
+
+  _ = order.put((key, id), ())
 }

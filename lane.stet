@@ -76,6 +76,8 @@ pub fn Lane.advance(edit self, now: MonotonicTime) {
 
   @now = max(@now, now)
   while @resting.front() is some(front) and front.key.0 <= @now {
+    decreases @resting.count()
+
     (ready_at, rank) = front.key
     @resting.set(front.id, none)
     @ready.set(front.id, Offer { rank, ready_at })

@@ -55,10 +55,10 @@ pub type Ledger {
   pub readonly policy: Policy,
   pub readonly hosts: List<Host> = [],
   pub readonly machines: List<Machine> = [Machine { limits: none }],
-  next_serial: Int = 0,
+  pub readonly next_serial: Int = 0,
   pub readonly open_visits: Int = 0,
 }
-  claim @machines.size > unknown_machine
+  claim @machines.size > unknown_machine and @next_serial >= 0
   claim every id, machine in @machines { (machine.limits is none) == (id == unknown_machine) }
   claim every host in @hosts { host.machine < @machines.size }
   // An open visit counts against its host's machine, and against none twice.
@@ -249,12 +249,14 @@ pub fn Ledger.add_machine(edit self) -> Size {
 }
 
 pub fn Ledger.set_limits(edit self, machine: Size, limits: MachineLimits) {
-  require machine != unknown_machine
+  require unknown_machine < machine < @machines.size
 
   @machines[machine].limits = limits
 }
 
 pub fn Ledger.set_crawl_delay(edit self, host: Size, delay: Duration) {
+  require host < @hosts.size
+
   @hosts[host].crawl_delay = delay
 }
 
@@ -267,8 +269,9 @@ pub fn Ledger.machine_of(self, host: Size) -> Size {
 
 // Puts a host on a machine, and counts the host's open or last visit against that machine.
 pub fn Ledger.set_machine(edit self, host: Size, machine: Size) {
-  require machine < @machines.size
+  require host < @hosts.size and machine < @machines.size
   claim @has_moved(old self, host, machine)
+  claim never panics
 
   @hosts[host].machine = machine
   match edit @hosts[host].activity {
@@ -305,6 +308,8 @@ pub fn Ledger.host_ready_at(self, host: Size) -> MonotonicTime? {
 }
 
 pub fn Ledger.may_start(self, host: Size, now: MonotonicTime) -> Bool {
+  require host < @hosts.size
+
   claim if result { @is_polite(host, now) }
   claim result == (@ready_at(host) is some(time) and time <= now)
   claim if @machine_of(host) == unknown_machine and @is_polite(host, now) { result }
@@ -316,9 +321,11 @@ pub fn Ledger.may_start(self, host: Size, now: MonotonicTime) -> Bool {
 }
 
 pub fn Ledger.start(edit self, host: Size, now: MonotonicTime) -> VisitId {
+  require host < @hosts.size and @next_serial < Int.max_value()
   require @may_start(host, now)
 
   claim result.host == host and result.started == now and @has_started(old self, result)
+  claim never panics
 
   machine = @machine_of(host)
   serial = @next_serial

@@ -49,6 +49,8 @@ pub type Frontier<Item: Owned> {
   claim @has_sound_backlogs()
   claim @has_current_lanes()
   claim @has_current_offers()
+  // Each item that was added is either waiting or has been released.
+  claim @arrivals == @size + @ledger.next_serial
   // Two names never share a machine, and a name never changes its meaning.
   claim every name, id in @machine_ids {
     every other, other_id in @machine_ids { name == other or id != other_id }
@@ -78,6 +80,8 @@ pub type Frontier<Item: Owned> {
 
 pub fn Frontier.new(policy: Policy = Policy {}) -> Frontier<Item> {
   claim result.backlogs.size == 0 and result.ledger.policy == policy
+  claim never panics
+  claim terminates
 
   var schedule = Schedule.new()
   schedule.add_lane()  // For the hosts whose machine is unknown.
@@ -95,10 +99,12 @@ pub fn Frontier.add(edit self, host: Str, take item: Item, priority: Int = 0) {
   claim @arrivals == old @arrivals + 1
   claim @ledger.has_hosts_of(old @ledger, apart_from: none)
   claim @ledger.has_machines_of(old @ledger, apart_from: none)
+  claim never panics except [too_many_items]
+  claim terminates
 
   id = @host_id(host)
   @backlogs[id].push(Entry { rank: Rank.of(priority, @arrivals), item }, goes_before)
-  @arrivals += 1
+  @arrivals = @arrivals.checked_add(1) else too_many_items()
   @size += 1
   update_offer(edit @schedule, @ledger, id, @backlogs[id])
 }
@@ -122,6 +128,8 @@ pub fn Frontier.next(edit self, now: MonotonicTime) -> Next<Item> {
   claim if result is :done { before.size == 0 and not before.has_open_visit() }
 
   claim result is :visit(_) or identical(self, Frontier { ..before, schedule: @schedule })
+  claim never panics
+  claim terminates
 
   @schedule.advance(now)
   prove every host in 0..@backlogs.size {
@@ -153,6 +161,9 @@ pub fn Frontier.finish(
       and @ledger.has_used(old @ledger, visit.machines, rest.from)
   }
 
+  claim never panics
+  claim terminates
+
   host = ticket.id.host
   if host >= @host_names.size or @host_names.key_at(host) != ticket.host_name { fail :not_open }
 
@@ -182,6 +193,8 @@ pub fn Frontier.set_machine(edit self, host: Str, machine: Str) {
   claim @host_names.position(canonical(host)) is some(id)
     and @machine_ids.get(canonical(machine)) is some(machine_id)
     and @ledger.has_moved(old @ledger, id, machine_id)
+  claim never panics
+  claim terminates
 
   id = @host_id(host)
   machine_id = @machine_id(machine)
@@ -195,6 +208,8 @@ pub fn Frontier.set_machine_limits(edit self, machine: Str, limits: MachineLimit
     and @ledger.machine(id) == Machine { ..(old @ledger).machine(id), limits }
     and @ledger.has_machines_of(old @ledger, apart_from: id)
   claim @ledger.has_hosts_of(old @ledger, apart_from: none)
+  claim never panics
+  claim terminates
 
   id = @machine_id(machine)
   @ledger.set_limits(id, limits)
@@ -208,6 +223,8 @@ pub fn Frontier.set_crawl_delay(edit self, host: Str, delay: Duration) {
     and @ledger.host(id) == Host { ..(old @ledger).host(id), crawl_delay: delay }
     and @ledger.has_hosts_of(old @ledger, apart_from: id)
   claim @ledger.has_machines_of(old @ledger, apart_from: none)
+  claim never panics
+  claim terminates
 
   id = @host_id(host)
   @ledger.set_crawl_delay(id, delay)
@@ -215,12 +232,20 @@ pub fn Frontier.set_crawl_delay(edit self, host: Str, delay: Duration) {
 }
 
 // Returns the number of visits that have been released and not yet finished.
-pub fn Frontier.open_visits(self) -> Int { @ledger.open_visits }
+pub fn Frontier.open_visits(self) -> Int {
+  claim result == @ledger.hosts.count(host => host.activity is :visiting(_))
+  claim never panics
+
+  @ledger.open_visits
+}
 
 fn Frontier.release(edit self, host: Size) -> Visit<Item> {
+  proved require @due_at(host) is some(due) and due <= @schedule.now
+
   claim result.ticket.id.host == host and @schedule.now == old @schedule.now
   claim (old @ledger).is_polite(host, @schedule.now)
   claim @has_released(old self, result)
+  claim never panics
 
   id = @ledger.start(host, @schedule.now)
   Entry { rank, item } = @backlogs[host].pop(goes_before) else panic("an offer has an item")
@@ -232,9 +257,12 @@ fn Frontier.release(edit self, host: Size) -> Visit<Item> {
 }
 
 fn Frontier.move_host(edit self, host: Size, machine: Size) {
+  require host < @ledger.hosts.size and machine < @ledger.machines.size
+
   claim identical(self, Frontier { ..old self, ledger: @ledger, schedule: @schedule })
   claim @ledger.has_moved(old @ledger, host, machine)
   claim @ledger.keeps_open_visits_of(old @ledger)
+  claim never panics
 
   @schedule.set_offer(@ledger.machine_of(host), host, none)
   @ledger.set_machine(host, machine)
@@ -250,14 +278,22 @@ fn update_offer<Item: Owned>(
   host: Size,
   backlog: Heap<Entry<Item>>,
 ) {
+  require host < ledger.hosts.size and schedule.lanes.size == ledger.machines.size
+  claim never panics
+
   schedule.set_offer(ledger.machine_of(host), host, offer(ledger, host, backlog))
 }
 
 fn update_lane(edit schedule: Schedule, ledger: Ledger, machine: Size) {
+  require machine < ledger.machines.size and schedule.lanes.size == ledger.machines.size
+  claim never panics
+
   schedule.set_opens_at(machine, ledger.machine_ready_at(machine))
 }
 
 fn offer<Item: Owned>(ledger: Ledger, host: Size, backlog: Heap<Entry<Item>>) -> Offer? {
+  require host < ledger.hosts.size
+
   Offer { rank: (try backlog.peek()).rank, ready_at: try ledger.host_ready_at(host) }
 }
 
@@ -300,5 +336,7 @@ fn canonical(name: Str) -> Text {
 
   key
 }
+
+fn too_many_items() -> never { panic("a frontier can't number more than 2^63 - 1 items") }
 
 fn goes_before<Item: Owned>(a: Entry<Item>, b: Entry<Item>) -> Bool { a.rank < b.rank }

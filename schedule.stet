@@ -71,6 +71,8 @@ pub fn Schedule.add_lane(edit self) {
 
 // Replaces a host's offer in a machine's lane, or withdraws it if the new one is none.
 pub fn Schedule.set_offer(edit self, machine: Size, host: Size, offer: Offer?) {
+  require machine < @lanes.size
+
   claim @offer(machine, host) == offer and @has_openings_of(old self) and @now == old @now
   claim every m: Size {
     every h: Size {
@@ -84,6 +86,8 @@ pub fn Schedule.set_offer(edit self, machine: Size, host: Size, offer: Offer?) {
 
 // Closes a machine's lane until a time, or until further notice if that's none.
 pub fn Schedule.set_opens_at(edit self, machine: Size, opens_at: MonotonicTime?) {
+  require machine < @lanes.size
+
   claim @opens_at(machine) == opens_at and @lanes.size == old @lanes.size
   claim every other: Size {
     other == machine or @opens_at(other) == (old self).opens_at(other)
@@ -102,6 +106,8 @@ pub fn Schedule.advance(edit self, now: MonotonicTime) {
 
   @now = max(@now, now)
   while @waking.front() is some(front) and front.key <= @now {
+    decreases @lanes.count(lane => lane.now < @now)
+
     @lanes[front.id].advance(@now)
     relist(edit @ready, edit @waking, front.id, @lanes[front.id])
   }
