@@ -62,6 +62,11 @@ pub type Frontier<Item: Owned> {
   claim every pub method except [add, next] { @has_backlogs_of(old self, apart_from: none) }
   claim every pub method except [finish] { @ledger.keeps_open_visits_of(old @ledger) }
   claim every pub method except [next] { @ledger.keeps_rests_of(old @ledger) }
+  claim every pub method {
+    every used: Ticket {
+      if (old self).is_spent(used) { @is_spent(used) }
+    }
+  }
   // A setting lasts until its own call changes it.
   claim every pub method { @ledger.policy == old @ledger.policy }
   claim every pub method except [set_machine] {
@@ -79,7 +84,8 @@ pub type Frontier<Item: Owned> {
   }
 
 pub fn Frontier.new(policy: Policy = Policy {}) -> Frontier<Item> {
-  claim result.backlogs.size == 0 and result.ledger.policy == policy
+  claim result.backlogs.size == 0 and result.machine_ids.size == 0
+  claim result.schedule.now == MonotonicTime.distant_past() and result.ledger.policy == policy
   claim never panics
   claim terminates
 
@@ -152,7 +158,7 @@ pub fn Frontier.finish(
   pause: Duration = 0s,
 ) fails FinishError {
   claim succeeds == ((old self).is_open(ticket) and took >= 0s)
-  claim if fails { identical(self, old self) }
+  claim if fails { identical(self, old self) } else { @is_spent(ticket) }
   claim if succeeds and (old @ledger).open_visit(ticket.id) is some(visit) {
     @ledger.hosts[ticket.id.host].activity is :resting(rest)
       and rest.from == max(ended, visit.started + took)
@@ -325,6 +331,8 @@ fn canonical(name: Str) -> Text {
   claim result.size <= name.size and result.bytes == name.lower_ascii().bytes[..result.size]
   claim every at in result.size..name.size { name[at] == '.' }
   claim not result.ends_with(".")
+  claim never panics
+  claim terminates
 
   var key = name.lower_ascii()
   while key.ends_with(".") {

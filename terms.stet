@@ -81,7 +81,7 @@ spec fn Frontier.has_released(self, before: Frontier<Item>, visit: Visit<Item>) 
 }
 
 // Whether the host that a ticket names has a visit open, with the ticket's number and start.
-spec fn Frontier.is_open(self, ticket: Ticket) -> Bool {
+internal spec fn Frontier.is_open(self, ticket: Ticket) -> Bool {
   ticket.id.host < @host_names.size
     and @host_names.key_at(ticket.id.host) == ticket.host_name
     and @ledger.hosts.get(ticket.id.host) is some(host)
@@ -89,6 +89,34 @@ spec fn Frontier.is_open(self, ticket: Ticket) -> Bool {
     and visit.serial == ticket.id.serial
     and visit.started == ticket.id.started
 }
+
+// Whether a ticket's number has been given out, and isn't that of its host's open visit.
+internal spec fn Frontier.is_spent(self, ticket: Ticket) -> Bool {
+  ticket.id.serial < @ledger.next_serial
+    and not (@ledger.host(ticket.id.host).activity is :visiting(visit)
+      and visit.serial == ticket.id.serial)
+}
+
+// Whether this host, if it was known before, is ready at the same time as it was.
+internal spec fn Frontier.keeps_ready_time(self, before: Frontier<Item>, host: Str) -> Bool {
+  id = before.host_names.position(canonical(host)) else return true
+  @ledger.ready_at(id) == before.ledger.ready_at(id)
+}
+
+internal spec fn Frontier.is_on(self, host: Str, machine: Str) -> Bool {
+  id = @host_names.position(canonical(host)) else return false
+  @machine_ids.get(canonical(machine)) == @ledger.host(id).machine
+}
+
+// Whether a ticket's visit is to this host, or counts against the machine that it was put on.
+internal spec fn Frontier.concerns(self, host: Str, ticket: Ticket) -> Bool {
+  id = @host_names.position(canonical(host)) else return false
+  machine = @ledger.host(id).machine
+  ticket.id.host == id
+    or (machine != ledger.unknown_machine and @ledger.host(ticket.id.host).occupies(machine))
+}
+
+internal spec fn is_same_name(a: Str, b: Str) -> Bool { canonical(a) == canonical(b) }
 
 spec fn Frontier.is_first_due(self, time: MonotonicTime) -> Bool {
   (any host in 0..@backlogs.size { @due_at(host) == time }) and every host in 0..@backlogs.size {

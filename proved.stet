@@ -1,0 +1,115 @@
+// The harms that must never happen, as a caller would see them. Each function makes real calls on
+// any frontier. This file is only here for its proofs, and the package's users can't import it.
+
+import ./polite { Frontier, MachineLimits, Next, Ticket, Visit, is_same_name }
+
+pub data Report { ticket: Ticket, ended: MonotonicTime, took: Duration, pause: Duration }
+
+pub type Call =
+  | add(Text, Int, Int)
+  | next(MonotonicTime)
+  | finish(Report)
+  | set_machine(Text, Text)
+  | set_machine_limits(Text, MachineLimits)
+  | set_crawl_delay(Text, Duration)
+
+// Returns whether the report was accepted.
+fn finish(edit frontier: Frontier<Int>, report: Report) -> Bool {
+  frontier.finish(report.ticket, report.ended, report.took, report.pause) catch _ { return false }
+  true
+}
+
+// Returns the visit that the call released, if any.
+fn make(edit frontier: Frontier<Int>, call: Call) -> Visit<Int>? {
+  match call {
+    :add(host, item, priority) => frontier.add(host, item, priority)
+    :next(now) => if frontier.next(now) is :visit(visit) { return visit }
+    :finish(report) => _ = finish(edit frontier, report)
+    :set_machine(host, machine) => frontier.set_machine(host, machine)
+    :set_machine_limits(machine, limits) => frontier.set_machine_limits(machine, limits)
+    :set_crawl_delay(host, delay) => frontier.set_crawl_delay(host, delay)
+  }
+
+  none
+}
+
+// Until a visit's own ticket is handed back, no calls get its host released again, or get that
+// ticket refused.
+pub fn host_is_not_visited_twice(
+  edit frontier: Frontier<Int>,
+  now: MonotonicTime,
+  calls: [Call],
+) -> Bool {
+  claim result
+
+  :visit(first) = frontier.next(now) else return true
+  for call in calls {
+    invariant frontier.is_open(first.ticket)
+
+    if call is :finish(report) and report.ticket == first.ticket { continue }
+    if make(edit frontier, call) is some(visit) and visit.host == first.host { return false }
+  }
+
+  finish(edit frontier, Report { ticket: first.ticket, ended: now, took: 0s, pause: 0s })
+}
+
+// A report that's repeated closes no other visit, whatever has happened in between.
+pub fn ticket_works_once(edit frontier: Frontier<Int>, report: Report, calls: [Call]) -> Bool {
+  claim result
+
+  if not finish(edit frontier, report) { return true }
+  for call in calls {
+    invariant frontier.is_spent(report.ticket)
+
+    _ = make(edit frontier, call)
+  }
+
+  not finish(edit frontier, report)
+}
+
+// The rest say that what's done to other hosts and machines never changes when a host is ready.
+
+pub fn add_anywhere(edit frontier: Frontier<Int>, host: Str, other: Str, item: Int, priority: Int) {
+  claim frontier.keeps_ready_time(old frontier, host)
+
+  frontier.add(other, item, priority)
+}
+
+pub fn visit_elsewhere(edit frontier: Frontier<Int>, host: Str, now: MonotonicTime) -> Next<Int> {
+  claim (result is :visit(visit) and frontier.concerns(host, visit.ticket))
+    or frontier.keeps_ready_time(old frontier, host)
+
+  frontier.next(now)
+}
+
+pub fn finish_elsewhere(edit frontier: Frontier<Int>, host: Str, report: Report) {
+  claim (old frontier).concerns(host, report.ticket)
+    or frontier.keeps_ready_time(old frontier, host)
+
+  _ = finish(edit frontier, report)
+}
+
+pub fn group_elsewhere(edit frontier: Frontier<Int>, host: Str, other: Str, machine: Str) {
+  claim is_same_name(other, host)
+    or (old frontier).is_on(host, machine)
+    or frontier.keeps_ready_time(old frontier, host)
+
+  frontier.set_machine(other, machine)
+}
+
+pub fn limit_elsewhere(
+  edit frontier: Frontier<Int>,
+  host: Str,
+  machine: Str,
+  limits: MachineLimits,
+) {
+  claim (old frontier).is_on(host, machine) or frontier.keeps_ready_time(old frontier, host)
+
+  frontier.set_machine_limits(machine, limits)
+}
+
+pub fn delay_elsewhere(edit frontier: Frontier<Int>, host: Str, other: Str, delay: Duration) {
+  claim is_same_name(other, host) or frontier.keeps_ready_time(old frontier, host)
+
+  frontier.set_crawl_delay(other, delay)
+}
