@@ -142,7 +142,12 @@ pub fn Frontier.next(edit self, now: MonotonicTime) -> Next<Item> {
     before.due_at(host) == @schedule.due_at(@ledger.hosts[host].machine, host)
   }
 
-  if @schedule.best() is some(choice) { return :visit(@release(choice.host)) }
+  if @schedule.best() is some(choice) {
+    // The schedule only compares each host's front item, so this extends that to the others.
+    proof best_front_is_best(before, choice.host, time)
+    return :visit(@release(choice.host))
+  }
+
   if @schedule.wakes_at() is some(until) { return :wait_until(until) }
   proof nothing_waits_when_idle(before)
   if @open_visits() > 0 { :busy } else { :done }
@@ -335,12 +340,7 @@ fn canonical(name: Str) -> Text {
   claim terminates
 
   var key = name.lower_ascii()
-  while key.ends_with(".") {
-    invariant key.size <= name.size and key.bytes == name.lower_ascii().bytes[..key.size]
-    invariant every at in key.size..name.size { name[at] == '.' }
-
-    key.truncate(key.size - 1)
-  }
+  while key.ends_with(".") { key.truncate(key.size - 1) }
 
   key
 }

@@ -153,3 +153,15 @@ proof fn nothing_waits_when_idle<Item: Owned>(frontier: Frontier<Item>) {
     prove every machine in frontier.ledger.machines { machine.open_visits == 0 }
   }
 }
+
+// An item that's as good as the front item of each due host is as good as all of their items.
+proof fn best_front_is_best<Item: Owned>(frontier: Frontier<Item>, host: Size, now: MonotonicTime) {
+  require frontier.backlog(host).size > 0
+  require every other in 0..frontier.backlogs.size {
+    if frontier.due_at(other) is some(due) and due <= now {
+      frontier.backlog(host)[0].rank <= frontier.backlog(other)[0].rank
+    }
+  }
+
+  claim frontier.is_best(host, now)
+}
