@@ -62,6 +62,9 @@ pub type Frontier<Item: Owned> {
   claim every pub method except [add, next] { @has_backlogs_of(old self, apart_from: none) }
   claim every pub method except [finish] { @ledger.keeps_open_visits_of(old @ledger) }
   claim every pub method except [next] { @ledger.keeps_rests_of(old @ledger) }
+  // Only `next` moves the time, so a report from the future cuts no other host's rest short.
+  claim every pub method except [next] { @schedule.now == old @schedule.now }
+  // A ticket that has been used stays used.
   claim every pub method {
     every used: Ticket {
       if (old self).is_spent(used) { @is_spent(used) }
@@ -123,16 +126,11 @@ pub fn Frontier.next(edit self, now: MonotonicTime) -> Next<Item> {
 
   claim @schedule.now == time
   claim if result is :visit(visit) { before.ledger.is_polite(visit.ticket.id.host, time) }
-
   claim if result is :visit(visit) { before.is_best(visit.ticket.id.host, time) }
-
   claim if result is :visit(visit) { @has_released(before, visit) }
   claim if result is :wait_until(until) { until > time and before.is_first_due(until) }
-
   claim if result is :busy { before.has_nothing_due() and before.has_open_visit() }
-
   claim if result is :done { before.size == 0 and not before.has_open_visit() }
-
   claim result is :visit(_) or identical(self, Frontier { ..before, schedule: @schedule })
   claim never panics
   claim terminates
@@ -164,7 +162,7 @@ pub fn Frontier.finish(
 ) fails FinishError {
   claim succeeds == ((old self).is_open(ticket) and took >= 0s)
   claim if fails { identical(self, old self) } else { @is_spent(ticket) }
-  claim if succeeds and (old @ledger).open_visit(ticket.id) is some(visit) {
+  claim if succeeds and (old @ledger).host(ticket.id.host).activity is :visiting(visit) {
     @ledger.hosts[ticket.id.host].activity is :resting(rest)
       and rest.from == max(ended, visit.started + took)
       and rest.length == @ledger.policy.rest_after(took, pause)

@@ -206,3 +206,16 @@ test "a crawl delay applies to a rest that has begun, and dropping it keeps a re
   frontier.set_crawl_delay("a", 0s)
   expect frontier.next(at(10s)) == :wait_until(at(15s))
 }
+
+test "a report from the far future neither holds up another host nor cuts its rest short" {
+  huge = Duration.from_ms(Int.max_value())
+  var frontier = frontier_of(["odd", "odd", "b", "b"])
+  odd = expect_visit(edit frontier, 0s, "odd")
+  frontier.finish(expect_visit(edit frontier, 0s, "b"), at(0s), 0s)
+  (ended, took, pause) = each((at(huge), 0s, 0s), (at(0s), huge, 0s), (at(0s), 0s, huge))
+  frontier.finish(odd, ended, took, pause)
+  expect frontier.next(at(0s)) == :wait_until(at(1s))
+
+  _ = expect_visit(edit frontier, 1s, "b")
+  expect frontier.next(at(1s)) == :wait_until(MonotonicTime.distant_future())
+}
