@@ -14,6 +14,8 @@
 4. I get the best item that may be visited now. A resting host or a busy machine never holds up an unrelated ready host.
 5. If nothing is ready, the time that I'm given is exactly the first at which something will be.
 6. Each item that I add comes out once, and the queue isn't done until all have come out and been reported.
+7. A ticket closes only its own visit, and only once.
+8. A setting applies only to the host or machine that I name, and lasts until I change it.
 
 ## Other rules
 - A host with no stated machine is limited only by its own rest.

@@ -64,19 +64,40 @@ Pass a bare host name, with no scheme or port, and in Punycode if it isn't ASCII
 Adding, releasing and finishing an item take logarithmic time, which came to 1 to 4 µs in all with a million items on up to 100,000 hosts. Each host and machine keeps a small record for as long as the frontier lives.
 
 ## What's proved
-These are proved for a frontier of Int. The code never looks inside an item.
-- A host never has two visits open.
-- A host isn't visited until its rest and its crawl delay have passed, counting from the end of its last visit. A rest is at least the pause that was reported, and otherwise follows the policy.
-- A visit starts only if its machine has room, and its gap has passed since the latest start or end on each host that's now on it. That holds however late they were grouped.
-- Of the items whose host and machine are ready, you get the best. If there's none, you get exactly the first time at which there will be one. A rested host with no stated machine is always ready.
-- An item stays until it's released, and is released once. `:done` means that no item is waiting and no visit is open.
+The claims are in polite.stet. proved.stet has those that take a caller's side.
 
-The first three are also checked as each visit is released.
+**Hosts**
+- A host never has two visits open. Until a visit's own ticket is handed back, no calls get its host released again. That ticket is accepted once, and never again.
+- A host isn't visited until its rest and its crawl delay have passed, counting from the end of its last visit. A rest is at least the pause that was reported, and otherwise follows the policy.
+
+**Machines**
+- A visit starts only if its machine has room, and its gap has passed since the latest start or end of a visit that counts against it.
+- A visit counts against the machine that its host was on when it started, and each that the host is put on before its next visit, however late. It still does once the host has moved away, and it counts against no other.
+
+**Order**
+- A host is ready as soon as its own rest and its own machine allow. What's done to other hosts and machines never changes that time, unless it involves this host's machine.
+- Of the items whose host is ready, you get the best. If there's none, you get exactly the first time at which there will be one, or `:busy` if a visit has to end first.
+- An item stays until it's released, and is released once. `:done` means that no item is waiting and no visit is open. `size` and `open_visits()` are exact.
+
+**Names and settings**
+- Two names mean the same host, or the same machine, exactly when they differ only in ASCII case and final dots.
+- A machine's limits, a host's machine and a crawl delay each apply only to what was named, and last until they're set again. Until then a machine has the policy's limits, and a host has no machine and no delay.
+
+**Every call returns.** None loops forever or panics, apart from adding a 2^63rd item.
+
+## Where the proofs stop
+- They're about one frontier. Two frontiers can each have a visit open to the same host, and can then give equal tickets, as described under Calls. Either of those closes either visit.
+- They take your word for the time, and for a visit having ended. A wait that would run past `MonotonicTime.distant_future()` ends there.
+- They're checked for frontiers of Int and of Text. The code never looks inside an item.
+- They assume that memory doesn't run out, and that Stet's own libraries meet their claims.
+
+## What's checked at run time
+A policy or a machine's limits with a value out of range panics where you make it.
 
 ## What's only tested
-Comparison with a plain model tests these, along with all of the above:
-- A host on a machine is held no longer than its rest and that machine's limits call for.
-- A machine still counts the visits of a host that has moved away.
-- Each setting takes effect only for the host or machine that it names, and lasts until it's changed.
+- The defaults in the tables above, and the timing of the example.
+- Which of its two errors `finish` gives.
+- Several workers that share a frontier.
+- That a million items go through. The times above were measured, and no test or claim bounds them.
 
-Other tests cover the spelling of names, workers that run at once, and large queues. That no call panics is tested, and not proved.
+The proved rules are also compared with a plain model, under generated policies, spellings and mistaken reports.
