@@ -162,6 +162,10 @@ pub fn Frontier.finish(
 ) fails FinishError {
   claim succeeds == ((old self).is_open(ticket) and took >= 0s)
   claim if fails { identical(self, old self) } else { @is_spent(ticket) }
+  claim every other: Ticket {
+    other == ticket or @is_open(other) == (old self).is_open(other)
+  }
+
   claim if succeeds and (old @ledger).host(ticket.id.host).activity is :visiting(visit) {
     @ledger.hosts[ticket.id.host].activity is :resting(rest)
       and rest.from == max(ended, visit.started + took)

@@ -21,6 +21,12 @@ fn finish(edit frontier: Frontier<Int>, report: Report) -> Bool {
 
 // Returns the visit that the call released, if any.
 fn make(edit frontier: Frontier<Int>, call: Call) -> Visit<Int>? {
+  claim every ticket: Ticket {
+    if (old frontier).is_open(ticket) {
+      frontier.is_open(ticket) or (call is :finish(report) and report.ticket == ticket)
+    }
+  }
+
   match call {
     :add(host, item, priority) => frontier.add(host, item, priority)
     :next(now) => if frontier.next(now) is :visit(visit) { return visit }
