@@ -88,7 +88,7 @@ The claims are in polite.stet. proved.stet has those that take a caller's side.
 ## Where the proofs stop
 - They're about one frontier. Two frontiers can each have a visit open to the same host, and can then give equal tickets, as described under Calls. Either of those closes either visit.
 - They take your word for the time, and for a visit having ended. A wait that would run past `MonotonicTime.distant_future()` ends there.
-- They're checked for frontiers of Int and of Text. The code never looks inside an item.
+- They're checked for a frontier of Int. The code never looks inside an item.
 - They assume that memory doesn't run out, and that Stet's own libraries meet their claims.
 
 ## What's checked at run time
