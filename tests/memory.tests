@@ -1,6 +1,7 @@
 // A frontier's memory follows what it holds now, and not what has passed through it.
 
-import polite { Frontier }
+import polite { Frontier, MachineLimits }
+import random
 import runtime
 import tasks
 import ../helpers { at }
@@ -53,5 +54,41 @@ test "a machine gives back the memory of the hosts that have left it" {
 
     expect start - memory_left() <= (200 + 50) * bytes_per_name + 200 * bytes_per_item
     expect frontier.size == 200
+  })
+}
+
+const host_count = 60
+const machine_count = 60
+
+// Each step is a flood of one kind of call.
+fn flood(edit frontier: Frontier<Int>, edit now: MonotonicTime, edit rng: random.Rng) {
+  host = "host{rng.below(host_count)}"
+  machine = "machine{rng.below(machine_count)}"
+  count = rng.below(1500)
+  match rng.below(8) {
+    0 => for item in 0..count { frontier.add(host, item, rng.below(3)) }
+    1 => for item in 0..count % 200 { frontier.add("host{item % host_count}", item) }
+    2 | 3 => visit(edit frontier, edit now, count)
+    4 => for delay in 0..count { frontier.set_crawl_delay(host, delay % 7 * 1s) }
+    5 => for gap in 0..count {
+      frontier.set_machine_limits(machine, MachineLimits { gap: gap % 7 * 1s })
+    }
+    else => for mover in count % 4..host_count { frontier.set_machine("host{mover}", machine) }
+  }
+}
+
+test "after any calls, memory is bounded by the names and the items that are waiting" (seed: u32) {
+  tasks.isolated(limits: counted, () => {
+    var frontier = Frontier<Int>.new(), now = at(0s), rng = random.new(seed)
+    start = memory_left()
+    for_names = (host_count + machine_count) * bytes_per_name
+    for _ in 0..60 {
+      flood(edit frontier, edit now, edit rng)
+      expect start - memory_left() <= for_names + frontier.size * bytes_per_item
+    }
+
+    visit(edit frontier, edit now, frontier.size)
+    expect start - memory_left() <= for_names
+    expect frontier.next(now) is :done
   })
 }
