@@ -61,7 +61,9 @@ Give a ticket to the frontier that it came from. Another one refuses it, unless 
 
 Pass a bare host name, with no scheme or port, and in Punycode if it isn't ASCII. Case and final dots are ignored. NOTES.md has the finer rules.
 
-Adding, releasing and finishing an item take logarithmic time, which came to 1 to 4 µs in all with a million items on up to 100,000 hosts. Each host and machine keeps a small record for as long as the frontier lives.
+Adding, releasing and finishing an item take logarithmic time, which came to 1 to 7 µs in all with a million items on up to 100,000 hosts.
+
+Each host and machine keeps a record of a few hundred bytes for as long as the frontier lives. The rest of its memory follows the items that are waiting, and is given back as they leave.
 
 ## What's proved
 The claims are in polite.stet. proved.stet has those that take a caller's side.
@@ -98,6 +100,7 @@ A policy or a machine's limits with a value out of range panics where you make i
 - The defaults in the tables above, and the timing of the example.
 - Which of its two errors `finish` gives.
 - Several workers that share a frontier.
+- That memory is given back.
 - That a million items go through. The times above were measured, and no test or claim bounds them.
 
 The proved rules are also compared with a plain model, under generated policies, spellings and mistaken reports.

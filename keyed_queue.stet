@@ -1,10 +1,12 @@
 // A priority queue of ids, in which any id's key can be changed or removed in logarithmic time.
 
 import sorted
+import ./high_water { HighWater }
 
 pub type KeyedQueue<K: Key + Ordered + Plain> {
   keys: Map<Size, K>,
   order: sorted.SortedMap<(K, Size), ()>,
+  high_water: HighWater = HighWater.new(),
 }
   claim @order.is_valid() and @order.size == @keys.size
   claim every id, key in @keys { @order.has((key, id)) }
@@ -37,6 +39,7 @@ pub fn KeyedQueue.set(edit self, id: Size, key: K?) {
     insert(edit @order, fresh, id)
   } else {
     @keys.swap_remove(id)
+    if @high_water.note_removal(@keys.size) { @shrink() }
   }
 }
 
@@ -49,6 +52,27 @@ pub fn KeyedQueue.front(self) -> Front<K>? {
 
   (key, id) = (try @order.first()).key
   Front { id, key }
+}
+
+fn KeyedQueue.shrink(edit self) {
+  claim every id: Size { @key(id) == (old self).key(id) }
+  claim @count() == (old self).count()
+  claim never panics
+
+  // A SortedMap has no call that frees its spare room, so it's built again.
+  var order = sorted.SortedMap<(K, Size), ()>.new()
+  for id, key in @keys {
+    invariant order.is_valid() and order.size == @keys.size - _rest.size()
+    invariant every done, its_key in @keys { _rest.has(done) or order.has((its_key, done)) }
+    invariant every entry in order.entries() {
+      @keys.get(entry.key.1) == entry.key.0 and not _rest.has(entry.key.1)
+    }
+
+    insert(edit order, key, id)
+  }
+
+  @order = order
+  @keys.shrink_to_fit()
 }
 
 fn insert<K: Key + Ordered + Plain>(edit order: sorted.SortedMap<(K, Size), ()>, key: K, id: Size) {

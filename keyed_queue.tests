@@ -10,3 +10,16 @@ test "the front always has the least key" (changes: List<(Id, u8?)>) {
     if queue.front() is some(front) { expect keys[front.id] == front.key }
   }
 }
+
+test "a queue that shrinks as it drains keeps its keys in order" {
+  var queue = KeyedQueue<u8>.new(), drained = List<u8>()
+  keys = List.filled_by(200, id => u8(id * 37 % 50))
+  for id, key in keys { queue.set(id, key) }
+  while queue.front() is some(front) {
+    expect front.key == keys[front.id]
+    drained.push(front.key)
+    queue.set(front.id, none)
+  }
+
+  expect drained == keys.sorted()
+}

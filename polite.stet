@@ -7,6 +7,7 @@ pub module
 
 part terms
 
+import ./high_water { HighWater }
 import ./lane { Offer, Rank }
 import ./ledger { Host, Ledger, Machine, VisitId }
 import ./policy
@@ -34,11 +35,14 @@ pub type Next<Item: Owned> =
 
 type Entry<Item: Owned> { rank: Rank, item: Item }
 
+// A host's waiting items.
+type Backlog<Item: Owned> { entries: Heap<Entry<Item>>, high_water: HighWater }
+
 pub type Frontier<Item: Owned> {
   // A host's position in this map is its id everywhere else.
   host_names: Map<Text, ()> = Map(),
   machine_ids: Map<Text, Size> = Map(),
-  backlogs: List<Heap<Entry<Item>>> = [],
+  backlogs: List<Backlog<Item>> = [],
   ledger: Ledger,
   schedule: Schedule,
   arrivals: Int = 0,
@@ -112,7 +116,7 @@ pub fn Frontier.add(edit self, host: Str, take item: Item, priority: Int = 0) {
   claim terminates
 
   id = @host_id(host)
-  @backlogs[id].push(Entry { rank: Rank.of(priority, @arrivals), item }, goes_before)
+  @backlogs[id].entries.push(Entry { rank: Rank.of(priority, @arrivals), item }, goes_before)
   @arrivals = @arrivals.checked_add(1) else too_many_items()
   @size += 1
   update_offer(edit @schedule, @ledger, id, @backlogs[id])
@@ -261,7 +265,7 @@ fn Frontier.release(edit self, host: Size) -> Visit<Item> {
   claim never panics
 
   id = @ledger.start(host, @schedule.now)
-  Entry { rank, item } = @backlogs[host].pop(goes_before) else panic("an offer has an item")
+  Entry { rank, item } = @backlogs[host].pop() else panic("an offer has an item")
   @size -= 1
   update_lane(edit @schedule, @ledger, @ledger.machine_of(host))
   update_offer(edit @schedule, @ledger, host, @backlogs[host])
@@ -289,7 +293,7 @@ fn update_offer<Item: Owned>(
   edit schedule: Schedule,
   ledger: Ledger,
   host: Size,
-  backlog: Heap<Entry<Item>>,
+  backlog: Backlog<Item>,
 ) {
   require host < ledger.hosts.size and schedule.lanes.size == ledger.machines.size
   claim never panics
@@ -304,17 +308,24 @@ fn update_lane(edit schedule: Schedule, ledger: Ledger, machine: Size) {
   schedule.set_opens_at(machine, ledger.machine_ready_at(machine))
 }
 
-fn offer<Item: Owned>(ledger: Ledger, host: Size, backlog: Heap<Entry<Item>>) -> Offer? {
+fn offer<Item: Owned>(ledger: Ledger, host: Size, backlog: Backlog<Item>) -> Offer? {
   require host < ledger.hosts.size
 
-  Offer { rank: (try backlog.peek()).rank, ready_at: try ledger.host_ready_at(host) }
+  Offer { rank: (try backlog.entries.peek()).rank, ready_at: try ledger.host_ready_at(host) }
+}
+
+// Removes the best item.
+fn Backlog.pop(edit self) -> Entry<Item>? {
+  best = try @entries.pop(goes_before)
+  if @high_water.note_removal(@entries.size) { @entries.shrink_to_fit() }
+  best
 }
 
 // Returns a host's id, and adds the host if it's new.
 fn Frontier.host_id(edit self, name: Str) -> Size {
   id = @host_names.position_or_insert(canonical(name), ())
   if id == @backlogs.size {
-    @backlogs.push(Heap())
+    @backlogs.push(Backlog { entries: Heap(), high_water: HighWater.new() })
     _ = @ledger.add_host()
   }
 

@@ -10,8 +10,8 @@ spec fn Frontier.has_matching_ids(self) -> Bool {
 }
 
 spec fn Frontier.has_sound_backlogs(self) -> Bool {
-  @size == @backlogs.sum(backlog => backlog.size)
-    and every backlog in @backlogs { is_heap(backlog.items(), goes_before) }
+  @size == @backlogs.sum(backlog => backlog.entries.size)
+    and every backlog in @backlogs { is_heap(backlog.entries.items(), goes_before) }
 }
 
 spec fn Frontier.has_current_lanes(self) -> Bool {
@@ -30,12 +30,12 @@ spec fn Frontier.has_current_offers(self) -> Bool {
 
 spec fn Frontier.expected_offer(self, machine: Size, host: Size) -> Offer? {
   if (try @ledger.hosts.get(host)).machine != machine { return none }
-  best = try (try @backlogs.get(host)).items().first()
+  best = try (try @backlogs.get(host)).entries.items().first()
   Offer { rank: best.rank, ready_at: try @ledger.host_ready_at(host) }
 }
 
 spec fn Frontier.backlog(self, host: Int) -> [Entry<Item>] {
-  if @backlogs.get(host) is some(heap) { heap.items() } else { [] }
+  if @backlogs.get(host) is some(backlog) { backlog.entries.items() } else { [] }
 }
 
 // Whether every other host has the same items in both frontiers.
