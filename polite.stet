@@ -91,7 +91,7 @@ pub type Frontier<Item: Owned> {
   }
 
 pub fn Frontier.new(policy: Policy = Policy {}) -> Frontier<Item> {
-  claim result.backlogs.size == 0 and result.machine_ids.size == 0
+  claim result.backlogs.size == 0 and result.machine_ids.size == 0 and result.arrivals == 0
   claim result.schedule.now == MonotonicTime.distant_past() and result.ledger.policy == policy
   claim never panics
   claim terminates
@@ -113,6 +113,7 @@ pub fn Frontier.add(edit self, host: Str, take item: Item, priority: Int = 0) {
   claim @ledger.has_hosts_of(old @ledger, apart_from: none)
   claim @ledger.has_machines_of(old @ledger, apart_from: none)
   claim never panics except [too_many_items]
+  claim before too_many_items() { (old self).arrivals == Int.max_value() }
   claim terminates
 
   id = @host_id(host)
@@ -252,6 +253,7 @@ pub fn Frontier.set_crawl_delay(edit self, host: Str, delay: Duration) {
 pub fn Frontier.open_visits(self) -> Int {
   claim result == @ledger.hosts.count(host => host.activity is :visiting(_))
   claim never panics
+  claim terminates
 
   @ledger.open_visits
 }
