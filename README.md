@@ -69,7 +69,7 @@ Each host and machine keeps a record of a few hundred bytes for as long as the f
 The claims are in polite.stet. proved.stet has those that take a caller's side.
 
 **Hosts**
-- A host never has two visits open. Until a visit's own ticket is handed back, no calls get its host released again. That ticket is accepted once, and never again.
+- A host never has two visits open. Until a visit's own ticket is handed back, no calls get its host released again. That ticket is accepted once, and never again. `finish` fails with `:not_open` just when the visit isn't open, and otherwise only for a negative `took`.
 - A host isn't visited until its rest and its crawl delay have passed, counting from the end of its last visit. A rest is at least the pause that was reported, and otherwise follows the policy.
 
 **Machines**
@@ -98,7 +98,6 @@ A policy or a machine's limits with a value out of range panics where you make i
 
 ## What's only tested
 - The defaults in the tables above, and the timing of the example.
-- Which of its two errors `finish` gives.
 - Several workers that share a frontier.
 - That memory is given back.
 - That a million items go through. The times above were measured, and no test or claim bounds them.

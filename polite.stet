@@ -166,6 +166,7 @@ pub fn Frontier.finish(
   pause: Duration = 0s,
 ) fails FinishError {
   claim succeeds == ((old self).is_open(ticket) and took >= 0s)
+  claim (fails :not_open) == (not (old self).is_open(ticket))
   claim if fails { identical(self, old self) } else { @is_spent(ticket) }
   claim every other: Ticket {
     other == ticket or @is_open(other) == (old self).is_open(other)
