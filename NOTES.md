@@ -5,7 +5,10 @@
 - **Can a host change machines?** Here it can, since addresses change. It's on one machine at a time, so a host with several addresses has to be given one of them.
 - **What if a visit is never reported?** Here it stays open, and its host and its place on the machine stay taken. A timeout could open a second visit beside one that's only slow.
 - **May a long requested pause be cut short?** Here it never is. A caller who distrusts a server's pause has to limit it before reporting it.
-- **Should each frontier have an identity of its own?** Here it has none, so two that release the same host in the same microsecond, after the same number of visits, may give the same ticket. A random id would tell them apart, but every program that imports the package would then have to grant it `Random`.
+- **Should each frontier have an identity of its own?** Here it has none, so two that release the same host in the same microsecond, after the same number of visits, may give the same ticket. A random id would tell them apart, but every program that imports the package would then have to grant it `Random`. A copy would share that id.
+- **May a frontier be copied?** Here it may, which gives a snapshot, but the copy releases the same items and knows nothing of the original's later visits. A `unique type` would make a copy by mistake a compile error, and rule out snapshots.
+- **Should a report from the far future be refused?** Here it's believed. A `took` or an `ended` that's wrong by weeks holds up every host on that machine for as long, whatever `max_rest` is, and no call undoes it. The frontier reads no clock, so refusing one would need a limit that the caller sets.
+- **Should names be parsed?** Here they aren't, so `a.example:443` is another host than `a.example`, a Unicode name is another than its Punycode, and two spellings of an IPv6 address are two machines. Parsing would join those, but a name could then no longer be any text.
 
 ## Rules that must always hold
 1. A host never has two visits open.

@@ -49,7 +49,7 @@ This prints the shop and the news site at once, and the blog a second later, sin
 
 **Finish every visit, even one that fails,** or its host stays closed. To retry an item, add it again.
 
-Give a ticket to the frontier that it came from. Another one refuses it, unless that one has a visit open to the same host, released in the same microsecond and after the same number of visits, as a copy of the frontier would. Frontiers know nothing of each other's visits, so keep each host in just one.
+Give a ticket to the frontier that it came from. Another one refuses it, unless that one has a visit open to the same host, released in the same microsecond and after the same number of visits, as a copy of the frontier would. Stet makes such a copy silently if you store a frontier and go on using the original. Frontiers know nothing of each other's visits, so keep each host in just one.
 
 | Policy | Default | Meaning |
 |-|-|-|
@@ -59,9 +59,9 @@ Give a ticket to the frontier that it came from. Another one refuses it, unless 
 | `machine_limits.max_open` | 1 | The most visits that a machine may have open. |
 | `machine_limits.gap` | 1s | No visit to a machine starts until this long after another has started or ended. |
 
-Pass a bare host name, with no scheme or port, and in Punycode if it isn't ASCII. Case and final dots are ignored. NOTES.md has the finer rules.
+Pass a bare host name, with no scheme or port, and in Punycode if it isn't ASCII. Case and final dots are ignored, in a machine's name too. Nothing else is, so write each IPv6 address in one way. NOTES.md has the finer rules.
 
-Adding, releasing and finishing an item take logarithmic time, which came to 1 to 7 µs in all with a million items on up to 100,000 hosts.
+Adding, releasing and finishing an item take logarithmic time on average, which came to 1 to 7 µs in all with a million items on up to 100,000 hosts. One call can take longer: `next` took a quarter of a second when a million rests had ended at once. If a host moves during a visit, `set_machine` and `finish` go through every machine that it has been on since the visit began.
 
 Each host and machine keeps a record of a few hundred bytes for as long as the frontier lives. The rest of its memory follows the items that are waiting, and is given back as they leave.
 
@@ -89,8 +89,8 @@ The claims are in polite.stet. proved.stet has those that take a caller's side.
 
 ## Where the proofs stop
 - They're about one frontier. Two frontiers can each have a visit open to the same host, and can then give equal tickets, as described under Calls. Either of those closes either visit.
-- They take your word for the time, and for a visit having ended. A wait that would run past `MonotonicTime.distant_future()` ends there.
-- They're checked for a frontier of Int. The code never looks inside an item.
+- They take your word for the time, and for a visit having ended. A wait that would run past `MonotonicTime.distant_future()` ends there, so once `next` has been given that time, nothing waits at all.
+- They're checked for a frontier of Int. The code never looks inside an item, and other types are only tested.
 - They assume that memory doesn't run out, and that Stet's own libraries meet their claims.
 
 ## What's checked at run time

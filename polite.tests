@@ -219,3 +219,40 @@ test "a report from the far future neither holds up another host nor cuts its re
   _ = expect_visit(edit frontier, 1s, "b")
   expect frontier.next(at(1s)) == :wait_until(MonotonicTime.distant_future())
 }
+
+// The next three are limits that README.md or NOTES.md gives.
+
+test "a report from the far future holds up the host's machine until then" {
+  var frontier = frontier_of(["odd", "neighbor"])
+  for host in ["odd", "neighbor"] { frontier.set_machine(host, "shared") }
+  frontier.finish(expect_visit(edit frontier, 0s, "odd"), at(1s), took: 1000h)
+  expect frontier.next(at(1s)) == :wait_until(at(1000h + 3s))
+}
+
+test "at the end of time, no host rests" {
+  end = MonotonicTime.distant_future()
+  var frontier = frontier_of(["a", "a"])
+  :visit(visit) = frontier.next(end) else panic("expected a visit")
+  frontier.finish(visit.ticket, end, 1s, pause: 1h)
+  expect frontier.next(end) is :visit(_)
+}
+
+test "two spellings of an IPv6 address are two machines" {
+  var frontier = frontier_of(["a", "b"])
+  frontier.set_machine("a", "2001:db8::1")
+  frontier.set_machine("b", "2001:db8:0:0:0:0:0:1")
+  for item in ["a", "b"] { _ = expect_visit(edit frontier, 0s, item) }
+}
+
+unique type Job { number: Int }
+
+test "an item needn't be copyable" {
+  var frontier = Frontier<Job>.new()
+  for number in 0..10 { frontier.add("a", Job { number }, priority: number) }
+  for turn in 0..10 {
+    now = at(turn * 1s)
+    :visit(visit) = frontier.next(now) else panic("expected a visit")
+    expect visit.item.number == 9 - turn
+    frontier.finish(visit.ticket, now, 0s)
+  }
+}
