@@ -11,7 +11,18 @@ pub data Policy {
   rest_factor: Int = 10,  // A host rests this many times as long as its last visit took.
   max_rest: Duration? = none,  // Limits the rest after a slow visit, but not a requested pause.
   machine_limits: MachineLimits = MachineLimits {},  // For a machine that has none of its own.
-} where min_rest >= 0s and rest_factor >= 0 and (max_rest else min_rest) >= min_rest
+  // After a host's first failure in a row. Each further one doubles it.
+  first_backoff: Duration = 30s,
+  max_backoff: Duration = 1h,  // Where the doubling stops.
+  max_tries: Int = 3,  // For each item.
+  down_after: Int? = 5,  // A host is down after this many failures in a row, or never if it's none.
+}
+  where min_rest >= 0s
+    and rest_factor >= 0
+    and (max_rest else min_rest) >= min_rest
+    and 0s <= first_backoff <= max_backoff
+    and max_tries >= 1
+    and (down_after else 1) >= 1
 
 // Returns how long a host rests after a visit, given the pause that it asked for.
 pub fn Policy.rest_after(self, took: Duration, pause: Duration) -> Duration {

@@ -42,3 +42,22 @@ test "a setting that's out of range panics where it's made" {
   expect limits_of(0, 0s) fails tasks.StopReport { .. }
   expect limits_of(1, -1us) fails tasks.StopReport { .. }
 }
+
+fn retry_policy_of(
+  first_backoff: Duration,
+  max_backoff: Duration,
+  max_tries: Int,
+  down_after: Int?,
+) -> Policy {
+  tasks.isolated(() => Policy { first_backoff, max_backoff, max_tries, down_after })
+}
+
+test "a setting for failures that's out of range panics where it's made" {
+  sim.allow_panics(4)
+  expect retry_policy_of(0s, 0s, 1, 1) succeeds
+  expect retry_policy_of(0s, 0s, 1, none) succeeds
+  expect retry_policy_of(-1us, 0s, 1, 1) fails tasks.StopReport { .. }
+  expect retry_policy_of(1s, 1s - 1us, 1, 1) fails tasks.StopReport { .. }
+  expect retry_policy_of(0s, 0s, 0, 1) fails tasks.StopReport { .. }
+  expect retry_policy_of(0s, 0s, 1, 0) fails tasks.StopReport { .. }
+}

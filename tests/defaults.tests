@@ -9,6 +9,10 @@ test "the default policy is the one in the README's table" {
     min_rest: 1s,
     max_rest: none,
     machine_limits: MachineLimits { max_open: 1, gap: 1s },
+    first_backoff: 30s,
+    max_backoff: 1h,
+    max_tries: 3,
+    down_after: 5,
   }
 
   expect MachineLimits {} == MachineLimits { max_open: 1, gap: 1s }
