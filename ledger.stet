@@ -9,6 +9,7 @@ pub const unknown_machine = 0
 // Tells a visit from the ledger's others. Another ledger may give out the same id.
 pub data VisitId { host: Size, serial: Int, started: MonotonicTime }
 
+pub type Outcome = success | failure
 pub type FinishError = not_open | negative_duration
 
 FinishError is Shown {
@@ -31,6 +32,7 @@ pub data Host {
   activity: Activity = :unvisited,
   machine: Size = unknown_machine,
   crawl_delay: Duration = 0s,
+  failures: Int = 0,  // How many visits in a row have failed.
 }
 
 pub data Machine {
@@ -107,7 +109,8 @@ pub spec fn Ledger.was_used_since(self, machine: Int, time: MonotonicTime) -> Bo
 
 // A host that hasn't been added yet counts as a new one, so adding it changes nothing.
 pub spec fn Ledger.host(self, id: Int) -> Host {
-  @hosts.get(id) else Host { activity: :unvisited, machine: unknown_machine, crawl_delay: 0s }
+  @hosts.get(id)
+    else Host { activity: :unvisited, machine: unknown_machine, crawl_delay: 0s, failures: 0 }
 }
 
 // The same goes for a machine.
@@ -123,13 +126,18 @@ pub spec fn Ledger.has_machines_of(self, before: Ledger, apart_from: Int?) -> Bo
   every id: Size { apart_from == id or @machine(id) == before.machine(id) }
 }
 
-// Whether all that has changed is this host's activity, and the use of these machines.
+// Whether all that has changed is this host's activity and failures, and the use of these machines.
 pub spec fn Ledger.has_changed_only(self, before: Ledger, host: Size, machines: [Size]) -> Bool {
   @policy == before.policy
     and @hosts.size == before.hosts.size
     and @machines.size == before.machines.size
     and (every id, was in before.hosts {
-      @hosts[id] == if id == host { Host { ..was, activity: @hosts[id].activity } } else { was }
+      @hosts[id]
+        == if id == host {
+          Host { ..was, activity: @hosts[id].activity, failures: @hosts[id].failures }
+        } else {
+          was
+        }
     })
     and every id, was in before.machines {
       @machines[id].limits == was.limits and (machines.has(id) or @machines[id] == was)
@@ -155,6 +163,7 @@ pub spec fn Ledger.has_started(self, before: Ledger, id: VisitId) -> Bool {
     and visit.serial == id.serial
     and visit.started == id.started
     and visit.machines == [machine]
+    and @host(id.host).failures == before.host(id.host).failures
     and @has_changed_only(before, id.host, [machine])
     and @has_used(before, [machine], id.started)
 }
@@ -343,6 +352,7 @@ pub fn Ledger.finish(
   ended: MonotonicTime,
   took: Duration,
   pause: Duration,
+  outcome: Outcome,
 ) -> ignorable List<Size> fails FinishError {
   claim succeeds == ((old self).open_visit(visit_id) is not none and took >= 0s)
   claim if fails { identical(self, old self) }
@@ -350,7 +360,12 @@ pub fn Ledger.finish(
     result == visit.machines
       and @hosts[visit_id.host].activity is :resting(rest)
       and rest.from == max(ended, visit.started + took)
-      and rest.length == @policy.rest_after(took, pause)
+      and @hosts[visit_id.host].failures
+        == (if outcome is :failure { old @hosts[visit_id.host].failures + 1 } else { 0 })
+      and rest.length == max(
+        @policy.rest_after(took, pause),
+        @policy.backoff_after(@hosts[visit_id.host].failures),
+      )
       and @has_used(old self, result, rest.from)
   }
 
@@ -361,8 +376,10 @@ pub fn Ledger.finish(
 
   // A caller who passes a reading of the clock from before the visit mustn't shorten the rest.
   end = max(ended, visit.started + took)
-  @hosts[visit_id.host].activity =
-    :resting(Rest { from: end, length: @policy.rest_after(took, pause) })
+  edit host = @hosts[visit_id.host]
+  host.failures = if outcome is :failure { host.failures + 1 } else { 0 }
+  length = max(@policy.rest_after(took, pause), @policy.backoff_after(host.failures))
+  host.activity = :resting(Rest { from: end, length })
   @open_visits -= 1
   for at, machine in visit.machines {
     invariant every id, before in old @machines {

@@ -11,9 +11,8 @@ pub data Policy {
   rest_factor: Int = 10,  // A host rests this many times as long as its last visit took.
   max_rest: Duration? = none,  // Limits the rest after a slow visit, but not a requested pause.
   machine_limits: MachineLimits = MachineLimits {},  // For a machine that has none of its own.
-  // After a host's first failure in a row. Each further one doubles it.
-  first_backoff: Duration = 30s,
-  max_backoff: Duration = 1h,  // Where the doubling stops.
+  first_backoff: Duration = 30s,  // The backoff after a host's first failure in a row.
+  max_backoff: Duration = 1h,  // Each further failure doubles the backoff, up to this.
   max_tries: Int = 3,  // For each item.
   down_after: Int? = 5,  // A host is down after this many failures in a row, or never if it's none.
 }
@@ -34,4 +33,13 @@ pub fn Policy.rest_after(self, took: Duration, pause: Duration) -> Duration {
   scaled = took * @rest_factor
   earned = if @max_rest is some(limit) { min(scaled, limit) } else { scaled }
   max(max(earned, @min_rest), pause)
+}
+
+// Returns the backoff that a host earns by this many failures in a row.
+pub fn Policy.backoff_after(self, failures: Int) -> Duration {
+  if failures <= 0 { return 0s }
+
+  // Sixty doublings take even a microsecond to the longest Duration, so more would change nothing.
+  doublings = min(failures - 1, 60)
+  min(@first_backoff * (1 << doublings), @max_backoff)
 }

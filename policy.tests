@@ -61,3 +61,20 @@ test "a setting for failures that's out of range panics where it's made" {
   expect retry_policy_of(0s, 0s, 0, 1) fails tasks.StopReport { .. }
   expect retry_policy_of(0s, 0s, 1, 0) fails tasks.StopReport { .. }
 }
+
+test "by default, a backoff doubles from 30 seconds to an hour" {
+  expect List.filled_by(10, failures => Policy {}.backoff_after(failures).seconds())
+    == [0, 30, 60, 120, 240, 480, 960, 1920, 3600, 3600]
+}
+
+test "a backoff goes on doubling for as long as the policy allows, and doesn't overflow" {
+  longest = Duration.from_ms(Int.max_value())
+  policy = Policy { first_backoff: each(0s, 1us, 3us, 1h, longest), max_backoff: longest }
+  var expected = policy.first_backoff
+  for failures in 1..100 {
+    expect policy.backoff_after(failures) == expected
+    expected += expected
+  }
+
+  expect policy.backoff_after(Int.max_value()) == expected
+}

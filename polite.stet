@@ -186,7 +186,7 @@ pub fn Frontier.finish(
   host = ticket.id.host
   if host >= @host_names.size or @host_names.key_at(host) != ticket.host_name { fail :not_open }
 
-  machines = @ledger.finish(ticket.id, ended, took, pause)
+  machines = @ledger.finish(ticket.id, ended, took, pause, :success)
   spec finished = self
   for at, machine in machines {
     invariant @schedule.has_offers_of(finished.schedule)
