@@ -9,7 +9,7 @@ part terms
 
 import ./high_water { HighWater }
 import ./lane { Offer, Rank }
-import ./ledger { Host, Ledger, Machine, VisitId }
+import ./ledger { Host, Ledger, Machine, Outcome, VisitId }
 import ./policy
 import ./schedule { Schedule }
 
@@ -23,8 +23,32 @@ pub type Ticket { host_name: Text, id: VisitId }
 
 pub Ticket is Equal
 
-// Permission to visit a host for one item. Give its ticket to `finish`, however the visit goes.
-pub data Visit<Item: Owned> { host: Text, item: Item, priority: Int, ticket: Ticket }
+// Permission to visit a host for one item. Give its ticket to `finish` or `finish_failed`.
+pub data Visit<Item: Owned> {
+  host: Text,
+  item: Item,
+  priority: Int,
+  try_number: Int,  // Which try of this item it is, from 1.
+  ticket: Ticket,
+}
+
+// Why the report of a failure was refused. It returns the item, which may be the only copy.
+pub data Refused<Item: Owned> { reason: FinishError, item: Item }
+
+Refused<Item: Owned> is Shown {
+  fn text(self) -> Text { "{@reason}" }
+}
+
+pub type GiveUpReason = out_of_tries
+
+// An item that won't be tried again.
+pub data GivenUp<Item: Owned> {
+  host: Text,
+  item: Item,
+  priority: Int,
+  tries: Int,
+  reason: GiveUpReason,
+}
 
 // What to do next. Any call that changes the frontier may change this, so ask again after one.
 pub type Next<Item: Owned> =
@@ -33,16 +57,25 @@ pub type Next<Item: Owned> =
   | busy  // Visits are open, and nothing will be ready until one of them is finished.
   | done  // No item is waiting, and no visit is open.
 
-type Entry<Item: Owned> { rank: Rank, item: Item }
+// A waiting item, and how many tries it has had.
+type Entry<Item: Owned> { rank: Rank, item: Item, tries: Int }
 
-// A host's waiting items.
-type Backlog<Item: Owned> { entries: Heap<Entry<Item>>, high_water: HighWater }
+// What's remembered of a released item, in case it's handed back.
+type Attempt { priority: Int = 0, try_number: Int = 0 }
+
+// A host's waiting items, and the one that it released last.
+type Backlog<Item: Owned> {
+  entries: Heap<Entry<Item>>,
+  high_water: HighWater,
+  last_attempt: Attempt = Attempt {},
+}
 
 pub type Frontier<Item: Owned> {
   // A host's position in this map is its id everywhere else.
   host_names: Map<Text, ()> = Map(),
   machine_ids: Map<Text, Size> = Map(),
   backlogs: List<Backlog<Item>> = [],
+  given_up: List<GivenUp<Item>> = [],
   ledger: Ledger,
   schedule: Schedule,
   arrivals: Int = 0,
@@ -53,18 +86,22 @@ pub type Frontier<Item: Owned> {
   claim @has_sound_backlogs()
   claim @has_current_lanes()
   claim @has_current_offers()
-  // Each item that was added is either waiting or has been released.
+  // Each arrival, of a new item or one that failed, is either waiting or has been released.
   claim @arrivals == @size + @ledger.next_serial
   // Two names never share a machine, and a name never changes its meaning.
   claim every name, id in @machine_ids {
     every other, other_id in @machine_ids { name == other or id != other_id }
   }
   claim every pub method { @keeps_names_of(old self) }
-  // Only `add` and `next` change the items, only `finish` closes a visit, and only a new visit
-  // replaces a rest.
-  claim every pub method except [add] { @arrivals == old @arrivals }
-  claim every pub method except [add, next] { @has_backlogs_of(old self, apart_from: none) }
-  claim every pub method except [finish] { @ledger.keeps_open_visits_of(old @ledger) }
+  // Only `add`, `next` and a failure change the waiting items, only a report closes a visit, and
+  // only a new visit replaces a rest.
+  claim every pub method except [add, finish_failed] { @arrivals == old @arrivals }
+  claim every pub method except [add, next, finish_failed] {
+    @has_backlogs_of(old self, apart_from: none)
+  }
+  claim every pub method except [finish, finish_failed] {
+    @ledger.keeps_open_visits_of(old @ledger)
+  }
   claim every pub method except [next] { @ledger.keeps_rests_of(old @ledger) }
   // Only `next` moves the time, so a report from the future cuts no other host's rest short.
   claim every pub method except [next] { @schedule.now == old @schedule.now }
@@ -106,7 +143,8 @@ pub fn Frontier.add(edit self, host: Str, take item: Item, priority: Int = 0) {
   claim @host_names.position(canonical(host)) is some(id)
     and is_permutation(
       @backlog(id),
-      (old self).backlog(id) + [Entry { rank: Rank.of(priority, old @arrivals), item: old item }],
+      (old self).backlog(id)
+        + [Entry { rank: Rank.of(priority, old @arrivals), item: old item, tries: 0 }],
     )
     and @has_backlogs_of(old self, apart_from: id)
   claim @arrivals == old @arrivals + 1
@@ -117,10 +155,7 @@ pub fn Frontier.add(edit self, host: Str, take item: Item, priority: Int = 0) {
   claim terminates
 
   id = @host_id(host)
-  @backlogs[id].entries.push(Entry { rank: Rank.of(priority, @arrivals), item }, goes_before)
-  @arrivals = @arrivals.checked_add(1) else too_many_items()
-  @size += 1
-  update_offer(edit @schedule, @ledger, id, @backlogs[id])
+  @admit(id, item, priority, tries: 0)
 }
 
 // Releases the best item that may be visited now, or else says what to wait for. A time that's
@@ -156,8 +191,8 @@ pub fn Frontier.next(edit self, now: MonotonicTime) -> Next<Item> {
   if @open_visits() > 0 { :busy } else { :done }
 }
 
-// Reports that a visit has ended, and how long it took. `pause` is a wait that the host asked for,
-// as with Retry-After. If this fails, nothing has changed.
+// Reports that a visit has succeeded, and how long it took. `pause` is a wait that the host asked
+// for, as with Retry-After. If this fails, nothing has changed.
 pub fn Frontier.finish(
   edit self,
   ticket: Ticket,
@@ -183,28 +218,27 @@ pub fn Frontier.finish(
   claim never panics
   claim terminates
 
-  host = ticket.id.host
-  if host >= @host_names.size or @host_names.key_at(host) != ticket.host_name { fail :not_open }
-
-  machines = @ledger.finish(ticket.id, ended, took, pause, :success)
-  spec finished = self
-  for at, machine in machines {
-    invariant @schedule.has_offers_of(finished.schedule)
-      and @schedule.lanes.size == finished.schedule.lanes.size
-    invariant every id in 0..@schedule.lanes.size {
-      @schedule.opens_at(id)
-        == if machines[..at].has(id) {
-          @ledger.machine_ready_at(id)
-        } else {
-          finished.schedule.opens_at(id)
-        }
-    }
-
-    update_lane(edit @schedule, @ledger, machine)
-  }
-
-  update_offer(edit @schedule, @ledger, host, @backlogs[host])
+  @close(ticket, ended, took, pause, :success)
 }
+
+// Reports that a visit has failed, and hands its item back. The host backs off, and the item waits
+// again or is given up. If this is refused, nothing has changed.
+pub fn Frontier.finish_failed(
+  edit self,
+  ticket: Ticket,
+  take item: Item,
+  ended: MonotonicTime,
+  took: Duration,
+  pause: Duration = 0s,
+) fails Refused<Item> {
+  @close(ticket, ended, took, pause, :failure) catch reason { fail Refused { reason, item } }
+  host = ticket.id.host
+  Attempt { priority, try_number } = @backlogs[host].last_attempt
+  @admit(host, item, priority, tries: try_number)
+}
+
+// Removes and returns the items that have been given up, in the order that they were.
+pub fn Frontier.collect_given_up(edit self) -> List<GivenUp<Item>> { replace(edit @given_up, []) }
 
 // States which machine a host is on, by any name that its hosts have in common, such as an IP
 // address. The host's open or last visit counts against that machine from now on.
@@ -259,6 +293,31 @@ pub fn Frontier.open_visits(self) -> Int {
   @ledger.open_visits
 }
 
+// Makes an item wait behind its equals, or gives it up.
+fn Frontier.admit(edit self, host: Size, take item: Item, priority: Int, tries: Int) {
+  require host < @backlogs.size
+
+  if tries >= @ledger.policy.max_tries {
+    @given_up.push(GivenUp {
+      host: @host_names.key_at(host),
+      item,
+      priority,
+      tries,
+      reason: :out_of_tries,
+    })
+
+    return
+  }
+
+  @backlogs[host].entries.push(
+    Entry { rank: Rank.of(priority, @arrivals), item, tries },
+    goes_before,
+  )
+  @arrivals = @arrivals.checked_add(1) else too_many_items()
+  @size += 1
+  update_offer(edit @schedule, @ledger, host, @backlogs[host])
+}
+
 fn Frontier.release(edit self, host: Size) -> Visit<Item> {
   proved require @due_at(host) is some(due) and due <= @schedule.now
 
@@ -268,12 +327,45 @@ fn Frontier.release(edit self, host: Size) -> Visit<Item> {
   claim never panics
 
   id = @ledger.start(host, @schedule.now)
-  Entry { rank, item } = @backlogs[host].pop() else panic("an offer has an item")
+  Entry { rank, item, tries } = @backlogs[host].pop() else panic("an offer has an item")
+  (priority, try_number) = (rank.priority(), tries + 1)
+  @backlogs[host].last_attempt = Attempt { priority, try_number }
   @size -= 1
   update_lane(edit @schedule, @ledger, @ledger.machine_of(host))
   update_offer(edit @schedule, @ledger, host, @backlogs[host])
   host_name = @host_names.key_at(host)
-  Visit { host: host_name, item, priority: rank.priority(), ticket: Ticket { host_name, id } }
+  Visit { host: host_name, item, priority, try_number, ticket: Ticket { host_name, id } }
+}
+
+fn Frontier.close(
+  edit self,
+  ticket: Ticket,
+  ended: MonotonicTime,
+  took: Duration,
+  pause: Duration,
+  outcome: Outcome,
+) fails FinishError {
+  host = ticket.id.host
+  if host >= @host_names.size or @host_names.key_at(host) != ticket.host_name { fail :not_open }
+
+  machines = @ledger.finish(ticket.id, ended, took, pause, outcome)
+  spec finished = self
+  for at, machine in machines {
+    invariant @schedule.has_offers_of(finished.schedule)
+      and @schedule.lanes.size == finished.schedule.lanes.size
+    invariant every id in 0..@schedule.lanes.size {
+      @schedule.opens_at(id)
+        == if machines[..at].has(id) {
+          @ledger.machine_ready_at(id)
+        } else {
+          finished.schedule.opens_at(id)
+        }
+    }
+
+    update_lane(edit @schedule, @ledger, machine)
+  }
+
+  update_offer(edit @schedule, @ledger, host, @backlogs[host])
 }
 
 fn Frontier.move_host(edit self, host: Size, machine: Size) {

@@ -1,0 +1,169 @@
+// Failed visits, as a caller sees them. Unless a test says otherwise, a visit takes no time.
+
+import polite { Frontier, GiveUpReason, GivenUp, Next, Policy, Refused, Visit }
+import ../helpers { at }
+
+// All of the items are on host a.
+fn frontier_of(items: [Str], policy: Policy = Policy {}) -> Frontier<Text> {
+  var frontier = Frontier<Text>.new(policy)
+  for item in items { frontier.add("a", item) }
+  frontier
+}
+
+fn expect_visit(
+  edit frontier: Frontier<Text>,
+  elapsed: Duration,
+  item: Str,
+  try_number: Int,
+) -> Visit<Text> {
+  :visit(visit) = frontier.next(at(elapsed)) else panic("expected a visit for {item}")
+  expect visit.item == item and visit.try_number == try_number
+  visit
+}
+
+fn fail_visit(edit frontier: Frontier<Text>, elapsed: Duration, item: Str, try_number: Int) {
+  visit = expect_visit(edit frontier, elapsed, item, try_number)
+  frontier.finish_failed(visit.ticket, visit.item, at(elapsed), took: 0s)
+}
+
+fn pass_visit(edit frontier: Frontier<Text>, elapsed: Duration, item: Str, try_number: Int) {
+  visit = expect_visit(edit frontier, elapsed, item, try_number)
+  frontier.finish(visit.ticket, at(elapsed), took: 0s)
+}
+
+fn given_up(item: Str, tries: Int, reason: GiveUpReason, priority: Int = 0) -> GivenUp<Text> {
+  GivenUp { host: "a", item, priority, tries, reason }
+}
+
+test "an item that fails three times is given up, and collected once" {
+  var frontier = frontier_of(["x"])
+  fail_visit(edit frontier, 0s, "x", 1)
+  expect frontier.next(at(0s)) == :wait_until(at(30s))
+  fail_visit(edit frontier, 30s, "x", 2)
+  expect frontier.next(at(30s)) == :wait_until(at(90s))
+  fail_visit(edit frontier, 90s, "x", 3)
+  expect frontier.next(at(90s)) is :done
+  expect frontier.size == 0
+
+  expect frontier.collect_given_up() == [given_up("x", 3, :out_of_tries)]
+  expect frontier.collect_given_up().is_empty()
+
+  frontier.add("a", "y")
+  expect frontier.next(at(90s)) == :wait_until(at(210s))
+}
+
+test "a success sets a host's failures back to zero, but not another item's tries" {
+  var frontier = frontier_of(["p", "q"])
+  fail_visit(edit frontier, 0s, "p", 1)
+  pass_visit(edit frontier, 30s, "q", 1)
+  expect frontier.next(at(30s)) == :wait_until(at(31s))
+  fail_visit(edit frontier, 31s, "p", 2)
+  expect frontier.next(at(31s)) == :wait_until(at(61s))
+}
+
+fn answer_after_slow_failure(policy: Policy, pause: Duration) -> Next<Text> {
+  var frontier = frontier_of(["x"], policy)
+  visit = expect_visit(edit frontier, 0s, "x", 1)
+  frontier.finish_failed(visit.ticket, visit.item, at(20s), 20s, pause)
+  frontier.next(at(20s))
+}
+
+test "a host waits for the longer of its rest and its backoff, which max_rest doesn't limit" {
+  expect answer_after_slow_failure(Policy {}, pause: 0s) == :wait_until(at(220s))
+  expect answer_after_slow_failure(Policy { max_rest: 10s }, pause: 0s) == :wait_until(at(50s))
+  expect answer_after_slow_failure(Policy { max_rest: 10s }, pause: 500s) == :wait_until(at(520s))
+}
+
+test "a failure holds up its machine for just the gap, and its item keeps its priority" {
+  var frontier = Frontier<Text>.new()
+  for host in ["a", "b"] { frontier.set_machine(host, "shared") }
+  frontier.add("a", "x", 9)
+  frontier.add("b", "y")
+  fail_visit(edit frontier, 0s, "x", 1)
+  expect frontier.next(at(0s)) == :wait_until(at(1s))
+  pass_visit(edit frontier, 1s, "y", 1)
+  expect frontier.next(at(1s)) == :wait_until(at(30s))
+  expect expect_visit(edit frontier, 30s, "x", 2).priority == 9
+}
+
+test "a backoff stays at its longest, for as many tries as are allowed" {
+  var frontier = frontier_of(["x"], Policy { max_tries: 200, down_after: none }), elapsed = 0s
+  doubling: List<Duration> = [30s, 60s, 120s, 240s, 480s, 960s, 1920s]
+  for earlier, wait in doubling + List.filled(192, 3600s) {
+    fail_visit(edit frontier, elapsed, "x", earlier + 1)
+    expect frontier.next(at(elapsed)) == :wait_until(at(elapsed + wait))
+    elapsed += wait
+  }
+
+  fail_visit(edit frontier, elapsed, "x", 200)
+  expect frontier.next(at(elapsed)) is :done
+  expect frontier.collect_given_up() == [given_up("x", 200, :out_of_tries)]
+}
+
+test "a failure is refused as an ordinary report is, and then counts for nothing" {
+  var frontier = frontier_of(["x"])
+  ticket = expect_visit(edit frontier, 0s, "x", 1).ticket
+  expect frontier.finish_failed(ticket, "x", at(0s), -1s) fails Refused {
+    reason: :negative_duration,
+    item: "x",
+  }
+
+  expect frontier.open_visits() == 1 and frontier.size == 0
+
+  frontier.finish_failed(ticket, "x", at(0s), 0s)
+  expect frontier.finish_failed(ticket, "x", at(0s), 0s) fails Refused {
+    reason: :not_open,
+    item: "x",
+  }
+
+  expect frontier.finish(ticket, at(0s), 0s) fails :not_open
+  expect frontier.size == 1
+  expect frontier.next(at(0s)) == :wait_until(at(30s))
+  _ = expect_visit(edit frontier, 30s, "x", 2)
+}
+
+test "a refusal prints its reason, and not its item" {
+  refusal = Refused<Text> { reason: :not_open, item: "/private" }
+  expect "{refusal}" == "that visit isn't open"
+}
+
+test "a failed item waits behind its equals on any host, and ahead of those added later" {
+  var frontier = frontier_of(["failed"])
+  visit = expect_visit(edit frontier, 0s, "failed", 1)
+  frontier.add("b", "earlier")
+  frontier.finish_failed(visit.ticket, visit.item, at(0s), 0s)
+  frontier.add("c", "later")
+  for (item, try_number) in [("earlier", 1), ("failed", 2), ("later", 1)] {
+    pass_visit(edit frontier, 30s, item, try_number)
+  }
+}
+
+test "equal items count their tries separately" {
+  var frontier = frontier_of(["x", "x"], Policy { max_tries: 2 })
+  for turn, try_number in [1, 1, 2, 2] { fail_visit(edit frontier, turn * 1h, "x", try_number) }
+  expect frontier.collect_given_up() == List.filled(2, given_up("x", 2, :out_of_tries))
+}
+
+// This is the limit that README.md gives.
+test "whatever is handed back takes the released item's place" {
+  var frontier = frontier_of(["x"])
+  frontier.finish_failed(expect_visit(edit frontier, 0s, "x", 1).ticket, "other", at(0s), 0s)
+  pass_visit(edit frontier, 30s, "other", 2)
+  expect frontier.next(at(30s)) is :done
+}
+
+unique type Job { number: Int }
+
+test "an item that can't be copied outlasts a refusal, a retry and being given up" {
+  var frontier = Frontier<Job>.new(Policy { max_tries: 2 })
+  frontier.add("a", Job { number: 7 })
+  for now in [at(0s), at(30s)] {
+    :visit(visit) = frontier.next(now) else panic("expected a visit")
+    Visit { ticket, item, .. } = take visit
+    frontier.finish_failed(ticket, item, now, took: -1s) catch refusal {
+      frontier.finish_failed(ticket, take refusal.item, now, took: 0s)
+    }
+  }
+
+  expect frontier.collect_given_up().map(lost => (lost.item.number, lost.tries)) == [(7, 2)]
+}
