@@ -269,6 +269,19 @@ pub fn Ledger.set_crawl_delay(edit self, host: Size, delay: Duration) {
   @hosts[host].crawl_delay = delay
 }
 
+pub fn Ledger.is_down(self, host: Size) -> Bool {
+  require host < @hosts.size
+
+  @policy.is_down_after(@hosts[host].failures)
+}
+
+// Forgets a host's failures. A backoff that has begun is part of its rest, so that stays.
+pub fn Ledger.revive(edit self, host: Size) {
+  require host < @hosts.size
+
+  @hosts[host].failures = 0
+}
+
 pub fn Ledger.machine_of(self, host: Size) -> Size {
   require host < @hosts.size
   claim never panics

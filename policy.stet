@@ -43,3 +43,7 @@ pub fn Policy.backoff_after(self, failures: Int) -> Duration {
   doublings = min(failures - 1, 60)
   min(@first_backoff * (1 << doublings), @max_backoff)
 }
+
+pub fn Policy.is_down_after(self, failures: Int) -> Bool {
+  @down_after is some(limit) and failures >= limit
+}

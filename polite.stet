@@ -39,7 +39,7 @@ Refused<Item: Owned> is Shown {
   fn text(self) -> Text { "{@reason}" }
 }
 
-pub type GiveUpReason = out_of_tries
+pub type GiveUpReason = out_of_tries | host_down
 
 // An item that won't be tried again.
 pub data GivenUp<Item: Owned> {
@@ -86,8 +86,8 @@ pub type Frontier<Item: Owned> {
   claim @has_sound_backlogs()
   claim @has_current_lanes()
   claim @has_current_offers()
-  // Each arrival, of a new item or one that failed, is either waiting or has been released.
-  claim @arrivals == @size + @ledger.next_serial
+  // No more items are waiting or have been released than have arrived, as new or after a failure.
+  claim @arrivals >= @size + @ledger.next_serial
   // Two names never share a machine, and a name never changes its meaning.
   claim every name, id in @machine_ids {
     every other, other_id in @machine_ids { name == other or id != other_id }
@@ -138,16 +138,20 @@ pub fn Frontier.new(policy: Policy = Policy {}) -> Frontier<Item> {
   Frontier { ledger: Ledger.new(policy), schedule }
 }
 
-// Adds an item for a host. Higher priorities go first, and equal ones go in the order added.
+// Adds an item for a host. Higher priorities go first, and equal ones go in the order added. If the
+// host is down, the item is given up at once.
 pub fn Frontier.add(edit self, host: Str, take item: Item, priority: Int = 0) {
-  claim @host_names.position(canonical(host)) is some(id)
-    and is_permutation(
-      @backlog(id),
-      (old self).backlog(id)
-        + [Entry { rank: Rank.of(priority, old @arrivals), item: old item, tries: 0 }],
-    )
-    and @has_backlogs_of(old self, apart_from: id)
-  claim @arrivals == old @arrivals + 1
+  claim if not (old self).is_down(host) {
+    @host_names.position(canonical(host)) is some(id)
+      and is_permutation(
+        @backlog(id),
+        (old self).backlog(id)
+          + [Entry { rank: Rank.of(priority, old @arrivals), item: old item, tries: 0 }],
+      )
+      and @has_backlogs_of(old self, apart_from: id)
+      and @arrivals == old @arrivals + 1
+  }
+
   claim @ledger.has_hosts_of(old @ledger, apart_from: none)
   claim @ledger.has_machines_of(old @ledger, apart_from: none)
   claim never panics except [too_many_items]
@@ -218,7 +222,7 @@ pub fn Frontier.finish(
   claim never panics
   claim terminates
 
-  @close(ticket, ended, took, pause, :success)
+  _ = @close(ticket, ended, took, pause, :success)  // A success strands no item.
 }
 
 // Reports that a visit has failed, and hands its item back. The host backs off, and the item waits
@@ -231,10 +235,27 @@ pub fn Frontier.finish_failed(
   took: Duration,
   pause: Duration = 0s,
 ) fails Refused<Item> {
-  @close(ticket, ended, took, pause, :failure) catch reason { fail Refused { reason, item } }
+  stranded = @close(ticket, ended, took, pause, :failure) catch reason {
+    fail Refused { reason, item }
+  }
+
   host = ticket.id.host
   Attempt { priority, try_number } = @backlogs[host].last_attempt
   @admit(host, item, priority, tries: try_number)
+  for entry in take stranded {
+    @give_up(host, entry.item, entry.rank.priority(), entry.tries, :host_down)
+  }
+}
+
+// Returns whether a host's failures in a row have reached the policy's limit.
+pub fn Frontier.is_down(self, host: Str) -> Bool {
+  @host_names.position(canonical(host)) is some(id) and @ledger.is_down(id)
+}
+
+// Leaves a host up, with no failures in a row. It shortens no rest or backoff that has begun, and
+// brings no item back.
+pub fn Frontier.revive(edit self, host: Str) {
+  if @host_names.position(canonical(host)) is some(id) { @ledger.revive(id) }
 }
 
 // Removes and returns the items that have been given up, in the order that they were.
@@ -298,16 +319,10 @@ fn Frontier.admit(edit self, host: Size, take item: Item, priority: Int, tries: 
   require host < @backlogs.size
 
   if tries >= @ledger.policy.max_tries {
-    @given_up.push(GivenUp {
-      host: @host_names.key_at(host),
-      item,
-      priority,
-      tries,
-      reason: :out_of_tries,
-    })
-
-    return
+    return @give_up(host, item, priority, tries, :out_of_tries)
   }
+
+  if @ledger.is_down(host) { return @give_up(host, item, priority, tries, :host_down) }
 
   @backlogs[host].entries.push(
     Entry { rank: Rank.of(priority, @arrivals), item, tries },
@@ -316,6 +331,19 @@ fn Frontier.admit(edit self, host: Size, take item: Item, priority: Int, tries: 
   @arrivals = @arrivals.checked_add(1) else too_many_items()
   @size += 1
   update_offer(edit @schedule, @ledger, host, @backlogs[host])
+}
+
+fn Frontier.give_up(
+  edit self,
+  host: Size,
+  take item: Item,
+  priority: Int,
+  tries: Int,
+  reason: GiveUpReason,
+) {
+  require host < @host_names.size
+
+  @given_up.push(GivenUp { host: @host_names.key_at(host), item, priority, tries, reason })
 }
 
 fn Frontier.release(edit self, host: Size) -> Visit<Item> {
@@ -337,6 +365,8 @@ fn Frontier.release(edit self, host: Size) -> Visit<Item> {
   Visit { host: host_name, item, priority, try_number, ticket: Ticket { host_name, id } }
 }
 
+// Closes a visit. If that leaves its host down, this removes and returns the host's waiting items,
+// best first.
 fn Frontier.close(
   edit self,
   ticket: Ticket,
@@ -344,7 +374,7 @@ fn Frontier.close(
   took: Duration,
   pause: Duration,
   outcome: Outcome,
-) fails FinishError {
+) -> List<Entry<Item>> fails FinishError {
   host = ticket.id.host
   if host >= @host_names.size or @host_names.key_at(host) != ticket.host_name { fail :not_open }
 
@@ -365,7 +395,10 @@ fn Frontier.close(
     update_lane(edit @schedule, @ledger, machine)
   }
 
+  stranded = if @ledger.is_down(host) { @backlogs[host].pop_all() } else { [] }
+  @size -= stranded.size
   update_offer(edit @schedule, @ledger, host, @backlogs[host])
+  stranded
 }
 
 fn Frontier.move_host(edit self, host: Size, machine: Size) {
@@ -414,6 +447,14 @@ fn Backlog.pop(edit self) -> Entry<Item>? {
   best = try @entries.pop(goes_before)
   if @high_water.note_removal(@entries.size) { @entries.shrink_to_fit() }
   best
+}
+
+// Removes all of the items, and returns them best first.
+fn Backlog.pop_all(edit self) -> List<Entry<Item>> {
+  var all = replace(edit @entries, Heap()).into_list()
+  @high_water = HighWater.new()
+  all.sort_by(entry => entry.rank)
+  all
 }
 
 // Returns a host's id, and adds the host if it's new.

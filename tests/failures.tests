@@ -48,6 +48,7 @@ test "an item that fails three times is given up, and collected once" {
   expect frontier.collect_given_up() == [given_up("x", 3, :out_of_tries)]
   expect frontier.collect_given_up().is_empty()
 
+  expect not frontier.is_down("a")
   frontier.add("a", "y")
   expect frontier.next(at(90s)) == :wait_until(at(210s))
 }
@@ -142,6 +143,78 @@ test "equal items count their tries separately" {
   var frontier = frontier_of(["x", "x"], Policy { max_tries: 2 })
   for turn, try_number in [1, 1, 2, 2] { fail_visit(edit frontier, turn * 1h, "x", try_number) }
   expect frontier.collect_given_up() == List.filled(2, given_up("x", 2, :out_of_tries))
+}
+
+// Host a has failed five times, the last of them at 450s.
+fn frontier_with_host_down() -> Frontier<Text> {
+  var frontier = frontier_of(["p", "q", "r"])
+  fail_visit(edit frontier, 0s, "p", 1)
+  for (elapsed, item, try_number) in [
+    (30s, "q", 1),
+    (90s, "r", 1),
+    (210s, "p", 2),
+    (450s, "q", 2),
+  ] {
+    expect frontier.next(at(elapsed - 1us)) == :wait_until(at(elapsed))
+    expect not frontier.is_down("a")
+    fail_visit(edit frontier, elapsed, item, try_number)
+  }
+
+  frontier
+}
+
+test "after five failures in a row a host is down, and its items are given up" {
+  var frontier = frontier_with_host_down()
+  expect frontier.is_down("a") and frontier.is_down("A.") and not frontier.is_down("b")
+  expect frontier.next(at(450s)) is :done
+  expect frontier.collect_given_up()
+    == [given_up("q", 2, :host_down), given_up("r", 1, :host_down), given_up("p", 2, :host_down)]
+}
+
+test "a host that's down takes no item until it's revived, and then finishes its backoff" {
+  var frontier = frontier_with_host_down()
+  _ = frontier.collect_given_up()
+  frontier.add("A.", "s")
+  expect frontier.size == 0
+  expect frontier.collect_given_up() == [given_up("s", 0, :host_down)]
+
+  frontier.revive("A")
+  expect not frontier.is_down("a")
+  frontier.add("a", "t")
+  expect frontier.next(at(450s)) == :wait_until(at(930s))
+  fail_visit(edit frontier, 930s, "t", 1)
+  expect frontier.next(at(930s)) == :wait_until(at(960s))
+}
+
+test "the failed item is given up first, as out of tries if it is, and then the others best first" {
+  var frontier = frontier_of(["failed"], Policy { max_tries: 1, down_after: 1 })
+  visit = expect_visit(edit frontier, 0s, "failed", 1)
+  (lowest, highest) = (Int.min_value(), Int.max_value())
+  for (item, priority) in [("low", lowest), ("tie 1", 5), ("high", highest), ("tie 2", 5)] {
+    frontier.add("a", item, priority)
+  }
+
+  frontier.add("b", "elsewhere")
+  frontier.finish_failed(visit.ticket, visit.item, at(0s), 0s)
+  expect frontier.collect_given_up() == [
+    given_up("failed", 1, :out_of_tries),
+    given_up("high", 0, :host_down, highest),
+    given_up("tie 1", 0, :host_down, 5),
+    given_up("tie 2", 0, :host_down, 5),
+    given_up("low", 0, :host_down, lowest),
+  ]
+
+  pass_visit(edit frontier, 0s, "elsewhere", 1)
+}
+
+test "reviving a host that's up restarts its count, even during a visit" {
+  var frontier = frontier_of(["x"], Policy { down_after: 2 })
+  fail_visit(edit frontier, 0s, "x", 1)
+  visit = expect_visit(edit frontier, 30s, "x", 2)
+  for host in ["a", "unheard of"] { frontier.revive(host) }
+  frontier.finish_failed(visit.ticket, visit.item, at(30s), 0s)
+  expect not frontier.is_down("a") and not frontier.is_down("unheard of")
+  expect frontier.next(at(30s)) == :wait_until(at(60s))
 }
 
 // This is the limit that README.md gives.
