@@ -1,16 +1,16 @@
 // Empties large frontiers of several shapes, and prints how long each took. A step whose cost grew
 // with the number of hosts would make one of them take hours.
 
-import polite { Frontier, Ticket }
+import polite { Frontier, Policy, Ticket }
 import random
 
 const max_in_flight = 64
 
 data Shape { items: Size, hosts: Size, machines: Size }
-data Miscounted { added: Int, visited: Int }
+data Miscounted { added: Int, came_out: Int }
 
-fn filled(shape: Shape) -> Frontier<Int> {
-  var frontier = Frontier<Int>.new(), rng = random.new(1)
+fn filled(shape: Shape, policy: Policy = Policy {}) -> Frontier<Int> {
+  var frontier = Frontier<Int>.new(policy), rng = random.new(1)
   for item in 0..shape.items {
     frontier.add("host{item % shape.hosts}", item, rng.below(1000))
   }
@@ -44,6 +44,22 @@ fn visit_all(edit frontier: Frontier<Int>) -> Int {
   }
 }
 
+// Fails every visit in simulated time, and returns how many there were.
+fn fail_all(edit frontier: Frontier<Int>) -> Int {
+  var now = Clock.monotonic(), failed = 0
+  loop {
+    match frontier.next(now) {
+      :visit(visit) => {
+        failed += 1
+        frontier.finish_failed(visit.ticket, visit.item, now, took: 0s)
+      }
+      :wait_until(time) => now = time
+      :busy => panic("this loop leaves no visit open")
+      :done => return failed
+    }
+  }
+}
+
 fn main() {
   for (hosts, machines) in [
     (1, 0),
@@ -57,7 +73,21 @@ fn main() {
     var frontier = filled(shape)
     added = Clock.monotonic()
     visited = visit_all(edit frontier)
-    if visited != shape.items { fail Miscounted { added: shape.items, visited } }
+    if visited != shape.items { fail Miscounted { added: shape.items, came_out: visited } }
     Console.print("{shape}: added in {added - start}, visited in {Clock.monotonic() - added}")
+  }
+
+  for (hosts, machines, policy) in [
+    (1, 0, Policy {}),
+    (100_000, 1, Policy {}),
+    (100_000, 1000, Policy { max_tries: 2, down_after: none }),
+  ] {
+    shape = Shape { items: 1_000_000, hosts, machines }
+    var frontier = filled(shape, policy)
+    start = Clock.monotonic()
+    failed = fail_all(edit frontier)
+    came_out = frontier.collect_given_up().size
+    if came_out != shape.items { fail Miscounted { added: shape.items, came_out } }
+    Console.print("{shape}: given up after {failed} failures, in {Clock.monotonic() - start}")
   }
 }

@@ -1,6 +1,6 @@
 // A frontier's memory follows what it holds now, and not what has passed through it.
 
-import polite { Frontier, MachineLimits }
+import polite { Frontier, MachineLimits, Policy }
 import random
 import runtime
 import tasks
@@ -39,6 +39,42 @@ test "a host gives back the memory of the items that have left it" {
     visit(edit frontier, edit now, 5000 - left_over)
     expect start - memory_left() <= bytes_per_name + left_over * bytes_per_item
     expect frontier.size == left_over
+  })
+}
+
+test "the memory of items that were given up is given back when they're collected" {
+  policy = each(Policy { down_after: 1 }, Policy { down_after: none })
+  tasks.isolated(limits: counted, () => {
+    var frontier = Frontier<Int>.new(policy), now = at(0s)
+    start = memory_left()
+
+    // If the first round leaves the host down, the second one's items are given up as they're
+    // added.
+    for _ in 0..2 {
+      for item in 0..5000 { frontier.add("a", item) }
+      while frontier.next(now) is :visit(released) {
+        frontier.finish_failed(released.ticket, released.item, now, took: 0s)
+        now += policy.max_backoff
+      }
+
+      expect start - memory_left() <= bytes_per_name + 5000 * bytes_per_item
+      expect frontier.collect_given_up().size == 5000
+      expect start - memory_left() <= bytes_per_name
+    }
+  })
+}
+
+test "asking about hosts that were never added, or reviving them, takes no memory" {
+  tasks.isolated(limits: counted, () => {
+    var frontier = Frontier<Int>.new()
+    start = memory_left()
+    for host in 0..1000 {
+      frontier.revive("host{host}")
+      expect not frontier.is_down("host{host}")
+    }
+
+    expect start - memory_left() <= bytes_per_name
+    expect frontier.size == 0
   })
 }
 

@@ -1,15 +1,18 @@
 // Several workers share a frontier, and the servers that they visit look for crowding.
 
-import polite { FinishError, Frontier, MachineLimits, Next, Policy, Ticket }
+import polite {
+  FinishError, Frontier, GivenUp, MachineLimits, Next, Policy, Refused, Ticket, Visit,
+}
 import sim
 import tasks
 
 const pages = 3
 const min_rest = 50ms
 const gap = 10ms
+const first_backoff = 80ms
 const hosts: List<Text> = ["a", "b", "c", "alone"]
 
-shared port Work = Dispatcher { next, finish }
+shared port Work = Dispatcher { next, finish, finish_failed, collect }
 shared port Web = Servers { arrive, leave, served }
 
 type Dispatcher { frontier: Frontier<Int> }
@@ -20,17 +23,37 @@ fn Dispatcher.finish(edit self, ticket: Ticket, took: Duration) fails FinishErro
   @frontier.finish(ticket, Clock.monotonic(), took)
 }
 
+fn Dispatcher.finish_failed(edit self, visit: Visit<Int>, took: Duration) fails Refused<Int> {
+  @frontier.finish_failed(visit.ticket, visit.item, Clock.monotonic(), took)
+}
+
+fn Dispatcher.collect(edit self) -> List<GivenUp<Int>> { @frontier.collect_given_up() }
+
 type Servers {
+  refusals: Map<Text, Int> = Map(),  // How many of its first visits each host refuses.
+  backoffs: Map<Text, Duration> = Map(),
   open: Set<Text> = Set(),
   last_ends: Map<Text, MonotonicTime> = Map(),
   pages: List<(Text, Int)> = [],
 }
 
-fn Servers.arrive(edit self, host: Str, page: Int) {
+// Returns whether the page was served.
+fn Servers.arrive(edit self, host: Str, page: Int) -> Bool {
   expect @open.add(host)
   expect @open.count(each => each != "alone") <= 2
-  if @last_ends.get(host) is some(end) { expect Clock.monotonic() - end >= min_rest }
+  if @last_ends.get(host) is some(end) {
+    expect Clock.monotonic() - end >= (@backoffs.get(host) else min_rest)
+  }
+
+  if edit @refusals.get(host) is some(left) and left > 0 {
+    left -= 1
+    @backoffs[host] = if @backoffs.get(host) is some(last) { last * 2 } else { first_backoff }
+    return false
+  }
+
+  @backoffs.swap_remove(host)
   @pages.push((host, page))
+  true
 }
 
 fn Servers.leave(edit self, host: Str) {
@@ -45,10 +68,11 @@ fn work() {
     match Work.next() {
       :visit(visit) => {
         began = Clock.monotonic()
-        Web.arrive(visit.host, visit.item)
+        is_served = Web.arrive(visit.host, visit.item)
         _ = tasks.sleep(Sim.below(100) * 1ms)
         Web.leave(visit.host)
-        Work.finish(visit.ticket, Clock.monotonic() - began)
+        took = Clock.monotonic() - began
+        if is_served { Work.finish(visit.ticket, took) } else { Work.finish_failed(visit, took) }
       }
       :wait_until(time) => _ = tasks.sleep(time - Clock.monotonic())
       :busy => _ = tasks.sleep(gap)
@@ -72,5 +96,26 @@ test "workers that run at once crowd no server, and fetch each page once" {
   with Work = Dispatcher { frontier }, Web = Servers {} {
     simulate(only: [], () => tasks.each_index(5, _ => work()))
     expect Web.served().sorted() == expected.sorted()
+  }
+}
+
+test "workers that run at once back off from failing servers, and lose only a dead one's pages" {
+  machine_limits = MachineLimits { max_open: 2, gap }
+  var frontier =
+    Frontier<Int>.new(Policy { min_rest, rest_factor: 0, machine_limits, first_backoff })
+  var live = List<(Text, Int)>(), dead = List<(Text, Int)>()
+  for host in hosts {
+    if host != "alone" { frontier.set_machine(host, "shared") }
+    for page in 0..pages {
+      frontier.add(host, page)
+      if host == "a" { dead.push((host, page)) } else { live.push((host, page)) }
+    }
+  }
+
+  servers = Servers { refusals: Map.of_pairs([("a", Int.max_value()), ("b", 4)]) }
+  with Work = Dispatcher { frontier }, Web = take servers {
+    simulate(only: [], () => tasks.each_index(5, _ => work()))
+    expect Web.served().sorted() == live.sorted()
+    expect Work.collect().map(lost => (lost.host, lost.item)).sorted() == dead
   }
 }
