@@ -41,6 +41,15 @@ Refused<Item: Owned> is Shown {
 
 pub type GiveUpReason = out_of_tries | host_down
 
+GiveUpReason is Shown {
+  fn text(self) -> Text {
+    match self {
+      :out_of_tries => "out of tries"
+      :host_down => "host down"
+    }
+  }
+}
+
 // An item that won't be tried again.
 pub data GivenUp<Item: Owned> {
   host: Text,
