@@ -63,6 +63,13 @@ pub type Ledger {
   claim @machines.size > unknown_machine and @next_serial >= 0
   claim every id, machine in @machines { (machine.limits is none) == (id == unknown_machine) }
   claim every host in @hosts { host.machine < @machines.size }
+  // A host has failed no more often than visits have been made, and has none open while it's down.
+  claim every host in @hosts {
+    0 <= host.failures <= @next_serial
+      and if host.activity is :visiting(visit) {
+        host.failures <= visit.serial and not host.is_down(@policy)
+      }
+  }
   // An open visit counts against its host's machine, and against none twice.
   claim every host in @hosts {
     if host.activity is :visiting(visit) {
@@ -92,6 +99,11 @@ pub type Ledger {
 
 pub spec fn Host.occupies(self, machine: Int) -> Bool {
   @activity is :visiting(visit) and any each in visit.machines { each == machine }
+}
+
+pub spec fn Host.is_down(self, policy: Policy) -> Bool {
+  limit = policy.down_after else return false
+  @failures >= limit
 }
 
 // The start of the host's open visit, or else the end of its last one.
@@ -344,7 +356,7 @@ pub fn Ledger.may_start(self, host: Size, now: MonotonicTime) -> Bool {
 
 pub fn Ledger.start(edit self, host: Size, now: MonotonicTime) -> VisitId {
   require host < @hosts.size and @next_serial < Int.max_value()
-  require @may_start(host, now)
+  require @may_start(host, now) and not @is_down(host)
 
   claim result.host == host and result.started == now and @has_started(old self, result)
   claim never panics

@@ -37,11 +37,23 @@ pub fn Policy.rest_after(self, took: Duration, pause: Duration) -> Duration {
 
 // Returns the backoff that a host earns by this many failures in a row.
 pub fn Policy.backoff_after(self, failures: Int) -> Duration {
+  claim 0s <= result <= @max_backoff
+
   if failures <= 0 { return 0s }
 
   // Sixty doublings take even a microsecond to the longest Duration, so more would change nothing.
   doublings = min(failures - 1, 60)
   min(@first_backoff * (1 << doublings), @max_backoff)
+}
+
+pub proof fn backoff_doubles(policy: Policy, failures: Int) {
+  require failures >= 2
+
+  claim policy.backoff_after(0) == 0s and policy.backoff_after(1) == policy.first_backoff
+  claim policy.backoff_after(failures)
+      == min(policy.backoff_after(failures - 1) * 2, policy.max_backoff) by {
+    cases min(failures, 62)
+  }
 }
 
 pub fn Policy.is_down_after(self, failures: Int) -> Bool {

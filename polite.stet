@@ -93,6 +93,7 @@ pub type Frontier<Item: Owned> {
   // The frontier's parts agree.
   claim @has_matching_ids()
   claim @has_sound_backlogs()
+  claim @has_only_live_items()
   claim @has_current_lanes()
   claim @has_current_offers()
   // No more items are waiting or have been released than have arrived, as new or after a failure.
@@ -112,6 +113,14 @@ pub type Frontier<Item: Owned> {
     @ledger.keeps_open_visits_of(old @ledger)
   }
   claim every pub method except [next] { @ledger.keeps_rests_of(old @ledger) }
+  // A released item's priority and try are remembered until its host's next visit.
+  claim every pub method except [next] {
+    every id: Size { @last_attempt(id) == (old self).last_attempt(id) }
+  }
+  // Only a report or a revival changes a host's failures, so they follow it when it moves.
+  claim every pub method except [finish, finish_failed, revive] {
+    every id: Size { @ledger.host(id).failures == (old @ledger).host(id).failures }
+  }
   // Only `next` moves the time, so a report from the future cuts no other host's rest short.
   claim every pub method except [next] { @schedule.now == old @schedule.now }
   // A ticket that has been used stays used.
@@ -179,6 +188,11 @@ pub fn Frontier.next(edit self, now: MonotonicTime) -> Next<Item> {
 
   claim @schedule.now == time
   claim if result is :visit(visit) { before.ledger.is_polite(visit.ticket.id.host, time) }
+  claim if result is :visit(visit) {
+    not before.ledger.host(visit.ticket.id.host).is_down(@ledger.policy)
+  }
+
+  claim if result is :visit(visit) { 1 <= visit.try_number <= @ledger.policy.max_tries }
   claim if result is :visit(visit) { before.is_best(visit.ticket.id.host, time) }
   claim if result is :visit(visit) { @has_released(before, visit) }
   claim if result is :wait_until(until) { until > time and before.is_first_due(until) }
@@ -224,6 +238,7 @@ pub fn Frontier.finish(
     @ledger.hosts[ticket.id.host].activity is :resting(rest)
       and rest.from == max(ended, visit.started + took)
       and rest.length == @ledger.policy.rest_after(took, pause)
+      and @ledger.hosts[ticket.id.host].failures == 0
       and @ledger.has_changed_only(old @ledger, ticket.id.host, visit.machines)
       and @ledger.has_used(old @ledger, visit.machines, rest.from)
   }
@@ -244,6 +259,29 @@ pub fn Frontier.finish_failed(
   took: Duration,
   pause: Duration = 0s,
 ) fails Refused<Item> {
+  claim succeeds == ((old self).is_open(ticket) and took >= 0s)
+  claim (fails Refused { reason: :not_open, .. }) == (not (old self).is_open(ticket))
+  claim if fails { identical(self, old self) } else { @is_spent(ticket) }
+  claim if fails Refused { item: returned, .. } { identical(returned, old item) }
+  claim every other: Ticket {
+    other == ticket or @is_open(other) == (old self).is_open(other)
+  }
+
+  claim if succeeds and (old @ledger).host(ticket.id.host).activity is :visiting(visit) {
+    failures = @ledger.hosts[ticket.id.host].failures
+    @ledger.hosts[ticket.id.host].activity is :resting(rest)
+      and rest.from == max(ended, visit.started + took)
+      and rest.length
+        == max(@ledger.policy.rest_after(took, pause), @ledger.policy.backoff_after(failures))
+      and failures == (old @ledger).host(ticket.id.host).failures + 1
+      and @ledger.has_changed_only(old @ledger, ticket.id.host, visit.machines)
+      and @ledger.has_used(old @ledger, visit.machines, rest.from)
+  }
+
+  claim never panics except [too_many_items]
+  claim before too_many_items() { (old self).arrivals == Int.max_value() }
+  claim terminates
+
   stranded = @close(ticket, ended, took, pause, :failure) catch reason {
     fail Refused { reason, item }
   }
@@ -258,12 +296,30 @@ pub fn Frontier.finish_failed(
 
 // Returns whether a host's failures in a row have reached the policy's limit.
 pub fn Frontier.is_down(self, host: Str) -> Bool {
+  claim result
+    == (@host_names.position(canonical(host)) is some(id)
+      and @ledger.host(id).is_down(@ledger.policy))
+  claim never panics
+  claim terminates
+
   @host_names.position(canonical(host)) is some(id) and @ledger.is_down(id)
 }
 
 // Leaves a host up, with no failures in a row. It shortens no rest or backoff that has begun, and
 // brings no item back.
 pub fn Frontier.revive(edit self, host: Str) {
+  spec named = (old self).host_names.position(canonical(host))
+
+  claim not @is_down(host)
+  claim if named is some(id) {
+    @ledger.host(id) == Host { ..(old @ledger).host(id), failures: 0 }
+  }
+
+  claim @ledger.has_hosts_of(old @ledger, apart_from: named)
+  claim @ledger.has_machines_of(old @ledger, apart_from: none)
+  claim never panics
+  claim terminates
+
   if @host_names.position(canonical(host)) is some(id) { @ledger.revive(id) }
 }
 
@@ -325,7 +381,7 @@ pub fn Frontier.open_visits(self) -> Int {
 
 // Makes an item wait behind its equals, or gives it up.
 fn Frontier.admit(edit self, host: Size, take item: Item, priority: Int, tries: Int) {
-  require host < @backlogs.size
+  require host < @backlogs.size and tries >= 0
 
   if tries >= @ledger.policy.max_tries {
     return @give_up(host, item, priority, tries, :out_of_tries)

@@ -3,7 +3,14 @@
 
 import ./polite { Frontier, MachineLimits, Next, Ticket, Visit, is_same_name }
 
-pub data Report { ticket: Ticket, ended: MonotonicTime, took: Duration, pause: Duration }
+// It's of a failure if it hands an item back.
+pub data Report {
+  ticket: Ticket,
+  ended: MonotonicTime,
+  took: Duration,
+  pause: Duration,
+  handed_back: Int? = none,
+}
 
 pub type Call =
   | add(Text, Int, Int)
@@ -12,10 +19,18 @@ pub type Call =
   | set_machine(Text, Text)
   | set_machine_limits(Text, MachineLimits)
   | set_crawl_delay(Text, Duration)
+  | revive(Text)
+  | collect_given_up
 
 // Returns whether the report was accepted.
 fn finish(edit frontier: Frontier<Int>, report: Report) -> Bool {
-  frontier.finish(report.ticket, report.ended, report.took, report.pause) catch _ { return false }
+  Report { ticket, ended, took, pause, handed_back } = report
+  if handed_back is some(item) {
+    frontier.finish_failed(ticket, item, ended, took, pause) catch _ { return false }
+  } else {
+    frontier.finish(ticket, ended, took, pause) catch _ { return false }
+  }
+
   true
 }
 
@@ -34,6 +49,8 @@ fn make(edit frontier: Frontier<Int>, call: Call) -> Visit<Int>? {
     :set_machine(host, machine) => frontier.set_machine(host, machine)
     :set_machine_limits(machine, limits) => frontier.set_machine_limits(machine, limits)
     :set_crawl_delay(host, delay) => frontier.set_crawl_delay(host, delay)
+    :revive(host) => frontier.revive(host)
+    :collect_given_up => _ = frontier.collect_given_up()
   }
 
   none
@@ -118,4 +135,11 @@ pub fn delay_elsewhere(edit frontier: Frontier<Int>, host: Str, other: Str, dela
   claim is_same_name(other, host) or frontier.keeps_ready_time(old frontier, host)
 
   frontier.set_crawl_delay(other, delay)
+}
+
+// Even a host's own revival doesn't cut its backoff short.
+pub fn revive_anywhere(edit frontier: Frontier<Int>, host: Str, other: Str) {
+  claim frontier.keeps_ready_time(old frontier, host)
+
+  frontier.revive(other)
 }

@@ -14,6 +14,15 @@ spec fn Frontier.has_sound_backlogs(self) -> Bool {
     and every backlog in @backlogs { is_heap(backlog.entries.items(), goes_before) }
 }
 
+// Whether each waiting item has a try left, and a host that's up.
+spec fn Frontier.has_only_live_items(self) -> Bool {
+  every host, backlog in @backlogs {
+    0 <= backlog.last_attempt.try_number <= @ledger.policy.max_tries
+      and (backlog.entries.size == 0 or not @ledger.host(host).is_down(@ledger.policy))
+      and every entry in backlog.entries.items() { 0 <= entry.tries < @ledger.policy.max_tries }
+  }
+}
+
 spec fn Frontier.has_current_lanes(self) -> Bool {
   every machine in 0..@ledger.machines.size {
     @schedule.opens_at(machine) == @ledger.machine_ready_at(machine)
@@ -36,6 +45,10 @@ spec fn Frontier.expected_offer(self, machine: Size, host: Size) -> Offer? {
 
 spec fn Frontier.backlog(self, host: Int) -> [Entry<Item>] {
   if @backlogs.get(host) is some(backlog) { backlog.entries.items() } else { [] }
+}
+
+spec fn Frontier.last_attempt(self, host: Int) -> Attempt {
+  @backlogs.get(host)?.last_attempt else Attempt { priority: 0, try_number: 0 }
 }
 
 // Whether every other host has the same items in both frontiers.
@@ -71,9 +84,14 @@ spec fn Frontier.has_released(self, before: Frontier<Item>, visit: Visit<Item>) 
   best = before.backlog(host).first() else return false
   identical(visit.item, best.item)
     and visit.priority == best.rank.priority()
+    and visit.try_number == best.tries + 1
+    and @last_attempt(host) == Attempt { priority: visit.priority, try_number: visit.try_number }
     and visit.host == before.host_names.key_at(host)
     and is_permutation(@backlog(host) + [best], before.backlog(host))
     and @has_backlogs_of(before, apart_from: host)
+    and (every other: Size {
+      other == host or @last_attempt(other) == before.last_attempt(other)
+    })
     and @is_open(visit.ticket)
     and visit.ticket.host_name == visit.host
     and visit.ticket.id.started == @schedule.now
