@@ -113,6 +113,10 @@ pub type Frontier<Item: Owned> {
     @ledger.keeps_open_visits_of(old @ledger)
   }
   claim every pub method except [next] { @ledger.keeps_rests_of(old @ledger) }
+  // Only `add` and a failure give an item up, and it stays until it's collected.
+  claim every pub method except [add, finish_failed, collect_given_up] {
+    identical(@given_up, old @given_up)
+  }
   // A released item's priority and try are remembered until its host's next visit.
   claim every pub method except [next] {
     every id: Size { @last_attempt(id) == (old self).last_attempt(id) }
@@ -147,6 +151,7 @@ pub type Frontier<Item: Owned> {
 
 pub fn Frontier.new(policy: Policy = Policy {}) -> Frontier<Item> {
   claim result.backlogs.size == 0 and result.machine_ids.size == 0 and result.arrivals == 0
+  claim result.given_up.size == 0
   claim result.schedule.now == MonotonicTime.distant_past() and result.ledger.policy == policy
   claim never panics
   claim terminates
@@ -159,17 +164,13 @@ pub fn Frontier.new(policy: Policy = Policy {}) -> Frontier<Item> {
 // Adds an item for a host. Higher priorities go first, and equal ones go in the order added. If the
 // host is down, the item is given up at once.
 pub fn Frontier.add(edit self, host: Str, take item: Item, priority: Int = 0) {
-  claim if not (old self).is_down(host) {
-    @host_names.position(canonical(host)) is some(id)
-      and is_permutation(
-        @backlog(id),
-        (old self).backlog(id)
-          + [Entry { rank: Rank.of(priority, old @arrivals), item: old item, tries: 0 }],
-      )
-      and @has_backlogs_of(old self, apart_from: id)
-      and @arrivals == old @arrivals + 1
-  }
-
+  claim @host_names.position(canonical(host)) is some(id)
+    and @has_admitted(
+      old self,
+      id,
+      Entry { rank: Rank.of(priority, old @arrivals), item: old item, tries: 0 },
+      stranded: [],
+    )
   claim @ledger.has_hosts_of(old @ledger, apart_from: none)
   claim @ledger.has_machines_of(old @ledger, apart_from: none)
   claim never panics except [too_many_items]
@@ -259,6 +260,13 @@ pub fn Frontier.finish_failed(
   took: Duration,
   pause: Duration = 0s,
 ) fails Refused<Item> {
+  spec attempt = (old self).last_attempt(ticket.id.host)
+  spec retry = Entry {
+    rank: Rank.of(attempt.priority, old @arrivals),
+    item: old item,
+    tries: attempt.try_number,
+  }
+
   claim succeeds == ((old self).is_open(ticket) and took >= 0s)
   claim (fails Refused { reason: :not_open, .. }) == (not (old self).is_open(ticket))
   claim if fails { identical(self, old self) } else { @is_spent(ticket) }
@@ -278,6 +286,12 @@ pub fn Frontier.finish_failed(
       and @ledger.has_used(old @ledger, visit.machines, rest.from)
   }
 
+  claim if succeeds {
+    any lost: List<Entry<Item>> {
+      @has_admitted(old self, ticket.id.host, retry, stranded: lost)
+    }
+  }
+
   claim never panics except [too_many_items]
   claim before too_many_items() { (old self).arrivals == Int.max_value() }
   claim terminates
@@ -289,9 +303,18 @@ pub fn Frontier.finish_failed(
   host = ticket.id.host
   Attempt { priority, try_number } = @backlogs[host].last_attempt
   @admit(host, item, priority, tries: try_number)
-  for entry in take stranded {
+  spec admitted = self
+  spec first = @given_up.size
+  spec all = stranded
+  for at, entry in take stranded {
+    invariant identical(self, Frontier { ..admitted, given_up: @given_up })
+    invariant @given_up.size == first + at and identical(@given_up[..first], admitted.given_up)
+    invariant every done in 0..at { @has_given_up(first + done, host, all[done], :host_down) }
+
     @give_up(host, entry.item, entry.rank.priority(), entry.tries, :host_down)
   }
+
+  prove @has_admitted(old self, host, retry, stranded: all)
 }
 
 // Returns whether a host's failures in a row have reached the policy's limit.
@@ -324,7 +347,13 @@ pub fn Frontier.revive(edit self, host: Str) {
 }
 
 // Removes and returns the items that have been given up, in the order that they were.
-pub fn Frontier.collect_given_up(edit self) -> List<GivenUp<Item>> { replace(edit @given_up, []) }
+pub fn Frontier.collect_given_up(edit self) -> List<GivenUp<Item>> {
+  claim identical(result, old @given_up) and identical(self, Frontier { ..old self, given_up: [] })
+  claim never panics
+  claim terminates
+
+  replace(edit @given_up, [])
+}
 
 // States which machine a host is on, by any name that its hosts have in common, such as an IP
 // address. The host's open or last visit counts against that machine from now on.

@@ -98,6 +98,61 @@ spec fn Frontier.has_released(self, before: Frontier<Item>, visit: Visit<Item>) 
     and @ledger.has_started(before.ledger, visit.ticket.id)
 }
 
+// Whether this item now waits, if it has a try left and its host is up, and has otherwise been
+// given up. If the host is down, its waiting items are `stranded`, and have followed. No other has
+// moved.
+spec fn Frontier.has_admitted(
+  self,
+  before: Frontier<Item>,
+  id: Size,
+  entry: Entry<Item>,
+  stranded: [Entry<Item>],
+) -> Bool {
+  if not @has_backlogs_of(before, apart_from: id) { return false }
+  is_down = @ledger.host(id).is_down(@ledger.policy)
+  is_out_of_tries = entry.tries >= @ledger.policy.max_tries
+  if not is_down and not is_out_of_tries {
+    return is_permutation(@backlog(id), before.backlog(id) + [entry])
+      and identical(@given_up, before.given_up)
+      and @arrivals == before.arrivals + 1
+  }
+
+  first = before.given_up.size
+  @given_up.size == first + 1 + stranded.size
+    and identical(@given_up[..first], before.given_up)
+    and @has_given_up(first, id, entry, if is_out_of_tries { :out_of_tries } else { :host_down })
+    and (every at, other in stranded { @has_given_up(first + 1 + at, id, other, :host_down) })
+    and is_permutation(stranded, if is_down { before.backlog(id) } else { [] })
+    and is_best_first(stranded)
+    and identical(@backlog(id), if is_down { [] } else { before.backlog(id) })
+    and @arrivals == before.arrivals
+}
+
+spec fn is_best_first<Item: Owned>(entries: [Entry<Item>]) -> Bool {
+  every at in 1..entries.size {
+    (ahead, behind) = (entries[at - 1].rank, entries[at].rank)
+    ahead.priority() > behind.priority()
+      or (ahead.priority() == behind.priority() and ahead.arrival <= behind.arrival)
+  }
+}
+
+// Whether this host's item is at this position among those that have been given up.
+spec fn Frontier.has_given_up(
+  self,
+  at: Int,
+  id: Size,
+  entry: Entry<Item>,
+  reason: GiveUpReason,
+) -> Bool {
+  lost = @given_up.get(at) else return false
+  id < @host_names.size
+    and lost.host == @host_names.key_at(id)
+    and identical(lost.item, entry.item)
+    and lost.priority == entry.rank.priority()
+    and lost.tries == entry.tries
+    and lost.reason == reason
+}
+
 // Whether the host that a ticket names has a visit open, with the ticket's number and start.
 internal spec fn Frontier.is_open(self, ticket: Ticket) -> Bool {
   ticket.id.host < @host_names.size
