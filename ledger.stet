@@ -168,6 +168,14 @@ pub spec fn Ledger.has_used(self, before: Ledger, machines: [Size], when: Monoto
   }
 }
 
+// Whether just these machines have one visit fewer open.
+pub spec fn Ledger.has_freed(self, before: Ledger, machines: [Size]) -> Bool {
+  every id: Size {
+    @machine(id).open_visits
+      == before.machine(id).open_visits - if machines.has(id) { 1 } else { 0 }
+  }
+}
+
 // Whether this visit has opened, and counts against its host's machine and no other.
 pub spec fn Ledger.has_started(self, before: Ledger, id: VisitId) -> Bool {
   machine = before.host(id.host).machine
@@ -392,6 +400,7 @@ pub fn Ledger.finish(
         @policy.backoff_after(@hosts[visit_id.host].failures),
       )
       and @has_used(old self, result, rest.from)
+      and @has_freed(old self, result)
   }
 
   claim if succeeds { @has_changed_only(old self, visit_id.host, result) }

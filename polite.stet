@@ -113,6 +113,8 @@ pub type Frontier<Item: Owned> {
     @ledger.keeps_open_visits_of(old @ledger)
   }
   claim every pub method except [next] { @ledger.keeps_rests_of(old @ledger) }
+  // Only `add` brings an item in, and only a success or a collection takes one out.
+  claim every pub method except [add, finish, collect_given_up] { @held() == (old self).held() }
   // Only `add` and a failure give an item up, and it stays until it's collected.
   claim every pub method except [add, finish_failed, collect_given_up] {
     identical(@given_up, old @given_up)
@@ -171,6 +173,7 @@ pub fn Frontier.add(edit self, host: Str, take item: Item, priority: Int = 0) {
       Entry { rank: Rank.of(priority, old @arrivals), item: old item, tries: 0 },
       stranded: [],
     )
+  claim @held() == (old self).held() + 1
   claim @ledger.has_hosts_of(old @ledger, apart_from: none)
   claim @ledger.has_machines_of(old @ledger, apart_from: none)
   claim never panics except [too_many_items]
@@ -242,8 +245,10 @@ pub fn Frontier.finish(
       and @ledger.hosts[ticket.id.host].failures == 0
       and @ledger.has_changed_only(old @ledger, ticket.id.host, visit.machines)
       and @ledger.has_used(old @ledger, visit.machines, rest.from)
+      and @ledger.has_freed(old @ledger, visit.machines)
   }
 
+  claim if succeeds { @held() == (old self).held() - 1 }
   claim never panics
   claim terminates
 
@@ -284,6 +289,7 @@ pub fn Frontier.finish_failed(
       and failures == (old @ledger).host(ticket.id.host).failures + 1
       and @ledger.has_changed_only(old @ledger, ticket.id.host, visit.machines)
       and @ledger.has_used(old @ledger, visit.machines, rest.from)
+      and @ledger.has_freed(old @ledger, visit.machines)
   }
 
   claim if succeeds {
@@ -445,7 +451,7 @@ fn Frontier.release(edit self, host: Size) -> Visit<Item> {
 
   claim result.ticket.id.host == host and @schedule.now == old @schedule.now
   claim (old @ledger).is_polite(host, @schedule.now)
-  claim @has_released(old self, result)
+  claim @has_released(old self, result) and @held() == (old self).held()
   claim never panics
 
   id = @ledger.start(host, @schedule.now)

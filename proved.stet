@@ -90,6 +90,80 @@ pub fn ticket_works_once(edit frontier: Frontier<Int>, report: Report, calls: [C
   not finish(edit frontier, report)
 }
 
+// Whatever happens during a visit, its failure keeps the item and uses up the try.
+pub fn failed_try_is_counted(
+  edit frontier: Frontier<Int>,
+  now: MonotonicTime,
+  calls: [Call],
+) -> Visit<Int>? {
+  claim if result is some(visit) { frontier.has_back(visit) }
+
+  :visit(visit) = frontier.next(now) else return none
+  for call in calls {
+    invariant frontier.is_open(visit.ticket) and frontier.remembers(visit)
+
+    if call is :finish(report) and report.ticket == visit.ticket { continue }
+    _ = make(edit frontier, call)
+  }
+
+  _ = finish(edit frontier, Report {
+    ticket: visit.ticket,
+    ended: now,
+    took: 0s,
+    pause: 0s,
+    handed_back: visit.item,
+  })
+
+  visit
+}
+
+// However quickly a host fails, no calls get it visited within the first backoff. This returns the
+// last visit that the calls released.
+pub fn failing_host_is_left_alone(
+  edit frontier: Frontier<Int>,
+  report: Report,
+  calls: [Call],
+) -> Ticket? {
+  spec until = report.ended + (old frontier).first_backoff()
+
+  claim if result is some(ticket) { not ticket.revisits_before(report.ticket, until) }
+
+  if report.handed_back is none or not finish(edit frontier, report) { return none }
+  var last: Ticket? = none
+  for call in calls {
+    invariant frontier.is_closed_until(report.ticket, until)
+    invariant if last is some(ticket) { not ticket.revisits_before(report.ticket, until) }
+
+    if make(edit frontier, call) is some(visit) { last = visit.ticket }
+  }
+
+  last
+}
+
+// A host that's down stays down, and no call gets it visited, until it's revived.
+pub fn down_host_is_left_alone(edit frontier: Frontier<Int>, host: Str, call: Call) -> Visit<Int>? {
+  claim if (old frontier).is_down(host) {
+    (frontier.is_down(host) or (call is :revive(revived) and is_same_name(revived, host)))
+      and not (result is some(visit) and visit.is_to(host))
+  }
+
+  make(edit frontier, call)
+}
+
+// Other hosts can't tell whether a visit was reported as a failure or as a success.
+pub fn failure_costs_no_other_host(
+  frontier: Frontier<Int>,
+  report: Report,
+  item: Int,
+) -> ProofOnly<Bool> {
+  claim result
+
+  var failed = copy frontier, succeeded = copy frontier
+  _ = finish(edit failed, Report { ..report, handed_back: item })
+  _ = finish(edit succeeded, Report { ..report, handed_back: none })
+  proof_only(failed.is_same_elsewhere(succeeded, report.ticket))
+}
+
 // The rest say that what's done to other hosts and machines never changes when a host is ready.
 
 pub fn add_anywhere(edit frontier: Frontier<Int>, host: Str, other: Str, item: Int, priority: Int) {

@@ -189,6 +189,60 @@ internal spec fn Frontier.concerns(self, host: Str, ticket: Ticket) -> Bool {
     or (machine != ledger.unknown_machine and @ledger.host(ticket.id.host).occupies(machine))
 }
 
+// The number of items that are waiting, being visited, or given up and not yet collected.
+internal spec fn Frontier.held(self) -> Int { @size + @ledger.open_visits + @given_up.size }
+
+// Whether the host that a ticket names can have no visit before this time.
+internal spec fn Frontier.is_closed_until(self, ticket: Ticket, time: MonotonicTime) -> Bool {
+  ticket.id.host < @host_names.size
+    and @host_names.key_at(ticket.id.host) == ticket.host_name
+    and (@schedule.now >= time
+      or (@ledger.host(ticket.id.host).activity is :resting(rest)
+        and rest.from + rest.length >= time))
+}
+
+internal spec fn Frontier.first_backoff(self) -> Duration { @ledger.policy.first_backoff }
+
+// Whether this ticket's visit is to the same host as the other's, and started before this time.
+internal spec fn Ticket.revisits_before(self, other: Ticket, time: MonotonicTime) -> Bool {
+  @host_name == other.host_name and @id.started < time
+}
+
+// Whether the frontier still has the priority and the try that it gave with this visit.
+internal spec fn Frontier.remembers(self, visit: Visit<Item>) -> Bool {
+  @last_attempt(visit.ticket.id.host)
+    == Attempt { priority: visit.priority, try_number: visit.try_number }
+}
+
+// Whether a visit's item is waiting or given up, with its priority, and with that try counted.
+internal spec fn Frontier.has_back(self, visit: Visit<Item>) -> Bool {
+  (any entry in @backlog(visit.ticket.id.host) {
+    identical(entry.item, visit.item)
+      and entry.rank.priority() == visit.priority
+      and entry.tries == visit.try_number
+  })
+    or any lost in @given_up {
+      identical(lost.item, visit.item)
+        and lost.host == visit.host
+        and lost.priority == visit.priority
+        and lost.tries == visit.try_number
+    }
+}
+
+// Whether every machine is the same in both frontiers, and so is every host but the ticket's: its
+// items and their tries, its failures, and when it's ready.
+internal spec fn Frontier.is_same_elsewhere(self, other: Frontier<Item>, ticket: Ticket) -> Bool {
+  @has_backlogs_of(other, apart_from: ticket.id.host)
+    and @ledger.has_hosts_of(other.ledger, apart_from: ticket.id.host)
+    and @ledger.has_machines_of(other.ledger, apart_from: none)
+    and every id: Size {
+      @last_attempt(id) == other.last_attempt(id)
+        and (id == ticket.id.host or @ledger.ready_at(id) == other.ledger.ready_at(id))
+    }
+}
+
+internal spec fn Visit.is_to(self, host: Str) -> Bool { @host == canonical(host) }
+
 internal spec fn is_same_name(a: Str, b: Str) -> Bool { canonical(a) == canonical(b) }
 
 spec fn Frontier.is_first_due(self, time: MonotonicTime) -> Bool {
