@@ -1,12 +1,18 @@
 # polite
 
-A queue for link checkers, feed readers and crawlers. It serves important items first, while spacing visits to each host and to hosts that share a machine. It never reads the clock, waits or uses the network: you pass it the time, and it says what to do.
+A queue for link checkers, feed readers and crawlers. It serves important items first, while spacing visits to each host and to hosts that share a machine. It backs off from a host that fails, tries its items again, and gives up on one that's down. It never reads the clock, waits or uses the network: you pass it the time, and it says what to do.
 
 Add it to a Stet program with `stet add PATH/TO/THIS/FOLDER crawl/polite`.
 
 ```stet
 import crawl/polite { Frontier }
 import tasks
+
+// Stands in for your client. It returns whether the visit succeeded, so catch any failure in it.
+fn fetch(host: Str, path: Str) -> Bool {
+  Console.print("{host}{path}")
+  true
+}
 
 fn main() {
   var frontier = Frontier<Text>.new()
@@ -20,19 +26,27 @@ fn main() {
     match frontier.next(Clock.monotonic()) {
       :visit(visit) => {
         began = Clock.monotonic()
-        Console.print("{visit.host}{visit.item}")  // Fetch it here, and catch any failure.
+        is_fetched = fetch(visit.host, visit.item)
         ended = Clock.monotonic()
-        frontier.finish(visit.ticket, ended, took: ended - began)
+        if is_fetched {
+          frontier.finish(visit.ticket, ended, took: ended - began)
+        } else {
+          frontier.finish_failed(visit.ticket, visit.item, ended, took: ended - began)
+        }
       }
       :wait_until(time) => _ = tasks.sleep(time - Clock.monotonic())
       :busy => panic("this loop leaves no visit open")
-      :done => return
+      :done => break
     }
+  }
+
+  for lost in frontier.collect_given_up() {
+    Console.print("gave up {lost.host}{lost.item}: {lost.reason}")
   }
 }
 ```
 
-This prints the shop and the news site at once, and the blog a second later, since it shares the shop's machine. [demo/main.stet](demo/main.stet) has several workers that share a frontier, learn machines as they go and obey a Retry-After. Run it with `stet run demo/main.stet`.
+This prints the shop and the news site at once, and the blog a second later, since it shares the shop's machine. [demo/main.stet](demo/main.stet) has several workers that share a frontier, learn machines as they go, obey a Retry-After and give up on a dead host. Run it with `stet run demo/main.stet`.
 
 ## Calls
 
@@ -41,13 +55,22 @@ This prints the shop and the news site at once, and the blog a second later, sin
 | `Frontier<Item>.new(policy)` | Makes an empty queue of your own type of item. The policy is optional. |
 | `add(host, item, priority)` | Adds an item. Higher priorities go first, and equal ones go in the order added. The default is 0. |
 | `next(now)` | Returns `:visit(visit)` for the best item that's ready, `:wait_until(time)`, `:busy` if only the end of an open visit can help, or `:done`. Ask again after any other change. |
-| `finish(ticket, ended, took, pause)` | Closes a visit and begins the host's rest. The optional pause is one that the host asked for. It fails if the visit isn't open, or `took` is negative. |
+| `finish(ticket, ended, took, pause)` | Closes a visit that succeeded, and begins the host's rest. The optional pause is one that the host asked for. It fails if the visit isn't open, or `took` is negative. |
+| `finish_failed(ticket, item, ended, took, pause)` | Closes a visit that failed, and takes its item back. It's refused for the same reasons as `finish`, and then fails with `Refused { reason, item }`. |
+| `collect_given_up()` | Removes and returns the given-up items, in the order given up. Each is a `GivenUp { host, item, priority, tries, reason }`. |
+| `is_down(host)` | Says whether a host is down. |
+| `revive(host)` | Leaves a host up, with no failures in a row. It shortens no rest or backoff, and brings no item back. |
 | `set_machine(host, machine)` | Says which machine a host is on, by any name, such as its IP address. The host's open or last visit counts against that machine. |
 | `set_machine_limits(machine, limits)` | Gives a machine its own limits. |
 | `set_crawl_delay(host, delay)` | Sets a pause that follows every visit to a host. |
 | `size`, `open_visits()` | Count the items that are waiting, and the visits that are open. |
 
-**Finish every visit, even one that fails,** or its host stays closed. To retry an item, add it again.
+**Finish every visit, even one that fails,** or its host stays closed. After `finish_failed`:
+- The host rests for its ordinary rest or its backoff, whichever is longer. Its machine just keeps its usual gap. A success sets the host's failures in a row back to zero.
+- The item waits again with its priority, behind its equals, or is given up as `:out_of_tries`. A visit's `try_number` counts from 1.
+- If the host is now down, the item is given up as `:host_down`, unless it's out of tries. The host's waiting items follow, best first, and so does any that's added before it's revived.
+
+Given-up items don't count as waiting, so `:done` can come before they're collected.
 
 Give a ticket to the frontier that it came from. Another one refuses it, unless that one has a visit open to the same host, released in the same microsecond and after the same number of visits, as a copy of the frontier would. Stet makes such a copy silently if you store a frontier and go on using the original. Frontiers know nothing of each other's visits, so keep each host in just one.
 
@@ -58,18 +81,22 @@ Give a ticket to the frontier that it came from. Another one refuses it, unless 
 | `max_rest` | none | The longest rest, unless the host asked for a longer pause. |
 | `machine_limits.max_open` | 1 | The most visits that a machine may have open. |
 | `machine_limits.gap` | 1s | No visit to a machine starts until this long after another has started or ended. |
+| `first_backoff` | 30s | The backoff after a host's first failure in a row. Each further one doubles it. |
+| `max_backoff` | 1h | The longest backoff. `max_rest` doesn't limit one. |
+| `max_tries` | 3 | How many tries each item gets. |
+| `down_after` | 5 | A host is down after this many failures in a row, or never if it's `none`. |
 
 Pass a bare host name, with no scheme or port, and in Punycode if it isn't ASCII. Case and final dots are ignored, in a machine's name too. Nothing else is, so write each IPv6 address in one way. NOTES.md has the finer rules.
 
-Adding, releasing and finishing an item take logarithmic time on average, which came to 1 to 7 µs in all with a million items on up to 100,000 hosts. One call can take longer: `next` took a quarter of a second when a million rests had ended at once. If a host moves during a visit, `set_machine` and `finish` go through every machine that it has been on since the visit began.
+Adding, releasing and finishing an item take logarithmic time on average, which came to 1 to 7 µs in all with a million items on up to 100,000 hosts. One call can take longer: `next` took a quarter of a second when a million rests had ended at once. If a host moves during a visit, `set_machine` and `finish` go through every machine that it has been on since the visit began. A failure costs about what a report and an add do, and one that takes its host down also sorts that host's items, which took 0.2 s for a million.
 
-Each host and machine keeps a record of a few hundred bytes for as long as the frontier lives. The rest of its memory follows the items that are waiting, and is given back as they leave.
+Each host and machine keeps a record of a few hundred bytes for as long as the frontier lives. The rest of its memory follows the items that are waiting or given up, and is given back as they're released or collected. So a program that runs for long should collect as it goes.
 
 ## What's proved
 The claims are in polite.stet. proved.stet has those that take a caller's side.
 
 **Hosts**
-- A host never has two visits open. Until a visit's own ticket is handed back, no calls get its host released again. That ticket is accepted once, and never again. `finish` fails with `:not_open` just when the visit isn't open, and otherwise only for a negative `took`.
+- A host never has two visits open. Until a visit's own ticket is handed back, no calls get its host released again. That ticket is accepted once, and never again. Either kind of report is refused as `:not_open` just when the visit isn't open, and otherwise only for a negative `took`. A refusal changes nothing.
 - A host isn't visited until its rest and its crawl delay have passed, counting from the end of its last visit. A rest is at least the pause that was reported, and otherwise follows the policy.
 
 **Machines**
@@ -79,17 +106,27 @@ The claims are in polite.stet. proved.stet has those that take a caller's side.
 **Order**
 - A host is ready as soon as its own rest and its own machine allow. What's done to other hosts and machines never changes that time, unless it involves this host's machine.
 - Of the items whose host is ready, you get the best. If there's none, you get exactly the first time at which there will be one, or `:busy` if a visit has to end first.
-- An item stays until it's released, and is released once. `:done` means that no item is waiting and no visit is open. `size` and `open_visits()` are exact.
+- `:done` means that no item is waiting and no visit is open. `size` and `open_visits()` are exact.
+
+**Items**
+- An item waits until it's released or given up. Once released, it waits again only if its visit is reported as failed, with its priority and with that try counted. No item is released more often than `max_tries`.
+- An item is given up just when it fails its last try or its host is down, with the reason and in the order given under Calls. It then stays until it's collected, and is collected once.
+
+**Failures**
+- A host isn't visited until its backoff has passed. That's the first backoff, doubled for each further failure in a row, up to the longest. Only a report of its own visit or its own revival changes a host's count, and a revival shortens no wait.
+- A host is down just when its count has reached the limit. It then has no item waiting, and gets no visit until it's revived.
+- A failure leaves every machine and every other host as an ordinary report of that visit would: with the same items, tries and count, and ready at the same time.
 
 **Names and settings**
 - Two names mean the same host, or the same machine, exactly when they differ only in ASCII case and final dots.
 - A machine's limits, a host's machine and a crawl delay each apply only to what was named, and last until they're set again. Until then a machine has the policy's limits, and a host has no machine and no delay.
 
-**Every call returns.** None loops forever or panics, apart from adding a 2^63rd item.
+**Every call returns.** None loops forever or panics, apart from making an item wait for the 2^63rd time, counting both new items and retries.
 
 ## Where the proofs stop
 - They're about one frontier. Two frontiers can each have a visit open to the same host, and can then give equal tickets, as described under Calls. Either of those closes either visit.
 - They take your word for the time, and for a visit having ended. A wait that would run past `MonotonicTime.distant_future()` ends there, so once `next` has been given that time, nothing waits at all.
+- They take your word for the item that you hand back. Whatever it is takes the released item's place, with its host, priority and tries.
 - They're checked for a frontier of Int. The code never looks inside an item, and other types are only tested.
 - They assume that memory doesn't run out, and that Stet's own libraries meet their claims.
 
@@ -102,4 +139,4 @@ A policy or a machine's limits with a value out of range panics where you make i
 - That memory is given back.
 - That a million items go through. The times above were measured, and no test or claim bounds them.
 
-The proved rules are also compared with a plain model, under generated policies, spellings and mistaken reports.
+The proved rules are also compared with a plain model, under generated policies, spellings, failures and mistaken reports.
