@@ -72,6 +72,8 @@ This prints the shop and the news site at once, and the blog a second later, sin
 
 Given-up items don't count as waiting, so `:done` can come before they're collected.
 
+A refusal holds your type of item, so a function that reports failures to frontiers of two types has to catch one of them.
+
 Give a ticket to the frontier that it came from. Another one refuses it, unless that one has a visit open to the same host, released in the same microsecond and after the same number of visits, as a copy of the frontier would. Stet makes such a copy silently if you store a frontier and go on using the original. Frontiers know nothing of each other's visits, so keep each host in just one.
 
 | Policy | Default | Meaning |
