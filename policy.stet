@@ -51,9 +51,7 @@ pub proof fn backoff_doubles(policy: Policy, failures: Int) {
 
   claim policy.backoff_after(0) == 0s and policy.backoff_after(1) == policy.first_backoff
   claim policy.backoff_after(failures)
-      == min(policy.backoff_after(failures - 1) * 2, policy.max_backoff) by {
-    cases min(failures, 62)
-  }
+    == min(policy.backoff_after(failures - 1) * 2, policy.max_backoff)
 }
 
 pub fn Policy.is_down_after(self, failures: Int) -> Bool {

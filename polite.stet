@@ -475,6 +475,9 @@ fn Frontier.close(
   pause: Duration,
   outcome: Outcome,
 ) -> List<Entry<Item>> fails FinishError {
+  claim succeeds == ((old self).is_open(ticket) and took >= 0s)
+  claim (fails :not_open) == (not (old self).is_open(ticket))
+
   host = ticket.id.host
   if host >= @host_names.size or @host_names.key_at(host) != ticket.host_name { fail :not_open }
 

@@ -132,7 +132,6 @@ pub fn failing_host_is_left_alone(
   var last: Ticket? = none
   for call in calls {
     invariant frontier.is_closed_until(report.ticket, until)
-    invariant if last is some(ticket) { not ticket.revisits_before(report.ticket, until) }
 
     if make(edit frontier, call) is some(visit) { last = visit.ticket }
   }
