@@ -1,7 +1,8 @@
 # Notes
 
 ## Open questions
-- **Must the item that's handed back be the one that was released?** Here it isn't checked, since an item needn't be copyable or comparable. Whatever is handed back takes the released item's place, with its host, priority and tries.
+- **Should forgetting a host end its rest or backoff, or its open visit?** The ticket has its later items served like a new host's, which would be at once. That clashes with rules 1, 2, 3 and 9, so here those win: its later items wait for a visit that's open, and for a rest, a requested pause or a backoff that has begun. Otherwise unsubscribing and subscribing again would crowd a server.
+- **What becomes of an item that's being visited when its host is forgotten?** It isn't waiting, so here it isn't returned, and its visit is reported as usual. If that fails, it's the host's first failure in a row, and the item waits again or is given up like any other. Forgetting the host again after the report takes it out, if it's waiting.
 
 ## Rules that must always hold
 1. A host never has two visits open.
@@ -9,11 +10,13 @@
 3. No visit starts on a machine that's full or within its gap, even if its hosts were grouped during or after their visits.
 4. I get the best item that may be visited now. A resting host or a busy machine never holds up an unrelated ready host.
 5. If nothing is ready, the time that I'm given is exactly the first at which something will be.
-6. Each item that I add is in exactly one state: waiting, being visited, succeeded, given up or collected. It's released again only after a failure, and never more often than its tries allow. The queue isn't done while any is waiting or being visited.
+6. Each item that I add is in exactly one state: waiting, being visited, succeeded, given up, collected or forgotten. It's released again only after a failure, and never more often than its tries allow. The queue isn't done while any is waiting or being visited.
 7. A ticket closes only its own visit, and only once.
-8. A setting applies only to the host or machine that I name, and lasts until I change it.
+8. A setting applies only to the host or machine that I name, and lasts until I change it or forget its host.
 9. No host is visited while it's down, or before its backoff has passed.
 10. A host's failures never cost another host an item or a try, or delay it more than ordinary reports of the same visits would.
+11. Forgetting a host returns each of its waiting items exactly once, and none of them is released or given up afterwards.
+12. Forgetting a host never changes another host's items, tries, failures or settings, or any machine's limits.
 
 ## Other rules
 - A machine's limits are the most visits that may be open at once, and a gap that follows each start and each end of a visit.
@@ -34,7 +37,10 @@
 - Machines' names ignore case and final dots too. A visit names its host in lower case, with no final dot.
 - Priority is strict, so a steady supply of better items can keep a worse one waiting. Equal items aren't merged.
 - A report of a failure that's refused returns the item with the reason, so that one that can't be copied isn't lost.
-- Only a success or a revival ends a run of failures. Time doesn't, and nor does having no items.
+- The queue takes my word for the item that I hand back after a failure, since an item needn't be copyable or comparable. Whatever is handed back takes the released item's place, with its host, priority and tries.
+- Only a success, a revival or forgetting the host ends a run of failures. Time doesn't, and nor does having no items.
 - If a host is revived during a visit and that visit fails, it's the first failure in a row.
 - Given-up items are kept until they're collected, however many there are. Each names its host as a visit does.
+- A forgotten host leaves its machine as one that moves does: its open visit holds its place there, and the machine keeps its gap. Its last visit still counts against a machine that it's put on later.
+- Forgetting a host drops its crawl delay at once, even during a rest, as setting it to zero would.
 - A policy with a negative time or factor, a `max_rest` below `min_rest`, a `max_backoff` below `first_backoff`, or a `max_open`, `max_tries` or `down_after` below 1 is the caller's mistake, and panics where it's made.
