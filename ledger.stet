@@ -302,6 +302,16 @@ pub fn Ledger.revive(edit self, host: Size) {
   @hosts[host].failures = 0
 }
 
+// Drops a host's machine, crawl delay and failures. Its open visit or its rest stays, since the
+// server doesn't forget those.
+pub fn Ledger.forget(edit self, host: Size) {
+  require host < @hosts.size
+
+  @set_machine(host, unknown_machine)
+  @set_crawl_delay(host, 0s)
+  @revive(host)
+}
+
 pub fn Ledger.machine_of(self, host: Size) -> Size {
   require host < @hosts.size
   claim never panics

@@ -59,6 +59,9 @@ pub data GivenUp<Item: Owned> {
   reason: GiveUpReason,
 }
 
+// An item that was waiting when its host was forgotten.
+pub data Forgotten<Item: Owned> { item: Item, priority: Int, tries: Int }
+
 // What to do next. Any call that changes the frontier may change this, so ask again after one.
 pub type Next<Item: Owned> =
   | visit(Visit<Item>)  // Make this visit now.
@@ -350,6 +353,27 @@ pub fn Frontier.revive(edit self, host: Str) {
   claim terminates
 
   if @host_names.position(canonical(host)) is some(id) { @ledger.revive(id) }
+}
+
+// Removes and returns a host's waiting items, best first, and leaves it with no machine, crawl
+// delay or failures. It closes no visit, and shortens no rest or backoff that has begun.
+pub fn Frontier.forget(edit self, host: Str) -> List<Forgotten<Item>> {
+  id = @host_names.position(canonical(host)) else return []
+  entries = @backlogs[id].pop_all()
+  @size -= entries.size
+  @schedule.set_offer(@ledger.machine_of(id), id, none)
+  @ledger.forget(id)
+
+  var forgotten = List<Forgotten<Item>>()
+  for entry in take entries {
+    forgotten.push(Forgotten {
+      item: entry.item,
+      priority: entry.rank.priority(),
+      tries: entry.tries,
+    })
+  }
+
+  forgotten
 }
 
 // Removes and returns the items that have been given up, in the order that they were.

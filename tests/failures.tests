@@ -2,34 +2,7 @@
 
 import polite { Frontier, GiveUpReason, GivenUp, Next, Policy, Refused, Visit }
 import ../helpers { at }
-
-// All of the items are on host a.
-fn frontier_of(items: [Str], policy: Policy = Policy {}) -> Frontier<Text> {
-  var frontier = Frontier<Text>.new(policy)
-  for item in items { frontier.add("a", item) }
-  frontier
-}
-
-fn expect_visit(
-  edit frontier: Frontier<Text>,
-  elapsed: Duration,
-  item: Str,
-  try_number: Int,
-) -> Visit<Text> {
-  :visit(visit) = frontier.next(at(elapsed)) else panic("expected a visit for {item}")
-  expect visit.item == item and visit.try_number == try_number
-  visit
-}
-
-fn fail_visit(edit frontier: Frontier<Text>, elapsed: Duration, item: Str, try_number: Int) {
-  visit = expect_visit(edit frontier, elapsed, item, try_number)
-  frontier.finish_failed(visit.ticket, visit.item, at(elapsed), took: 0s)
-}
-
-fn pass_visit(edit frontier: Frontier<Text>, elapsed: Duration, item: Str, try_number: Int) {
-  visit = expect_visit(edit frontier, elapsed, item, try_number)
-  frontier.finish(visit.ticket, at(elapsed), took: 0s)
-}
+import ./visits { expect_visit, fail_visit, frontier_of, pass_visit }
 
 fn given_up(item: Str, tries: Int, reason: GiveUpReason, priority: Int = 0) -> GivenUp<Text> {
   GivenUp { host: "a", item, priority, tries, reason }
