@@ -1,7 +1,9 @@
 // Compares the frontier with a model that keeps every visit, and searches them all each second.
 // Times in the model are whole seconds.
 
-import polite { FinishError, Frontier, GiveUpReason, GivenUp, MachineLimits, Policy, Ticket }
+import polite {
+  FinishError, Forgotten, Frontier, GiveUpReason, GivenUp, MachineLimits, Policy, Ticket,
+}
 import random
 
 const host_count = 5
@@ -26,6 +28,7 @@ type Step =
   | set_limits(Machine, Limits)
   | set_crawl_delay(Host, Pause)
   | revive(Host)
+  | forget(Host)
   | collect
   | spell(Spelling)  // How the calls that follow write their names.
 
@@ -68,7 +71,7 @@ type Model {
   added: Int = 0,
   waiting: List<Waiting> = [],  // In the order that they began to wait.
   given_up: List<GivenUp<Int>> = [],
-  gone: List<Int> = [],  // The items that have succeeded or been collected.
+  gone: List<Int> = [],  // The items that have succeeded, or been collected or forgotten.
   visits: List<PastVisit> = [],
   machine_of: Map<Host, Machine> = Map(),
   limits: Map<Machine, Limits> = Map(),
@@ -232,6 +235,23 @@ fn Model.check_finish(edit self, edit frontier: Frontier<Int>, index: Int, repor
   }
 }
 
+// The host's visits stay on record, so its later items still wait for them.
+fn Model.check_forget(edit self, edit frontier: Frontier<Int>, host: Host) {
+  leaving = @waiting.filter(each => each.host == host).sorted_by(each => -each.priority)
+  expect frontier.forget(@spelled("host{host}")) == leaving.map(each => Forgotten {
+    item: each.item,
+    priority: each.priority,
+    tries: @tries(each.item),
+  })
+
+  for each in leaving { @gone.push(each.item) }
+  @waiting.retain(each => each.host != host)
+  @machine_of.swap_remove(host)
+  @crawl_delays.swap_remove(host)
+  @failures[host] = 0
+  @down.swap_remove(host)
+}
+
 fn Model.check_step(edit self, edit frontier: Frontier<Int>, step: Step) {
   match step {
     :add(host, priority) => {
@@ -273,6 +293,7 @@ fn Model.check_step(edit self, edit frontier: Frontier<Int>, step: Step) {
       @failures[host] = 0
       @down.swap_remove(host)
     }
+    :forget(host) => @check_forget(edit frontier, host)
     :collect => {
       collected = frontier.collect_given_up()
       expect collected == @given_up
@@ -317,7 +338,7 @@ fn random_limits(edit rng: random.Rng) -> Limits {
 
 // Of every three reports, about `failing` are of failures.
 fn random_step(edit rng: random.Rng, failing: Small) -> Step {
-  match rng.below(24) {
+  match rng.below(25) {
     0..=3 => :add(rng.below(host_count), rng.below(4))
     4..=8 => :next(0)
     9 => :next(rng.below(4))
@@ -333,6 +354,7 @@ fn random_step(edit rng: random.Rng, failing: Small) -> Step {
     19 => :set_crawl_delay(rng.below(host_count), rng.below(14) - 2)
     20 => :revive(rng.below(host_count))
     21 => :collect
+    22 => :forget(rng.below(host_count))
     else => :spell(Spelling.all[rng.below(Spelling.all.size)])
   }
 }
