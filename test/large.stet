@@ -90,4 +90,13 @@ fn main() {
     if came_out != shape.items { fail Miscounted { added: shape.items, came_out } }
     Console.print("{shape}: given up after {failed} failures, in {Clock.monotonic() - start}")
   }
+
+  for (hosts, machines) in [(1, 0), (100_000, 1), (100_000, 100_000)] {
+    shape = Shape { items: 1_000_000, hosts, machines }
+    var frontier = filled(shape), came_out = 0
+    start = Clock.monotonic()
+    for host in 0..hosts { came_out += frontier.forget("host{host}").size }
+    if came_out != shape.items { fail Miscounted { added: shape.items, came_out } }
+    Console.print("{shape}: forgotten in {Clock.monotonic() - start}")
+  }
 }

@@ -64,12 +64,29 @@ test "the memory of items that were given up is given back when they're collecte
   })
 }
 
-test "asking about hosts that were never added, or reviving them, takes no memory" {
+test "a forgotten host gives back the memory of its items, and of its place on a machine" {
+  (hosts, items) = each((1, 5000), (200, 25))
+  tasks.isolated(limits: counted, () => {
+    var frontier = Frontier<Int>.new()
+    start = memory_left()
+    for host in 0..hosts {
+      frontier.set_machine("host{host}", "shared")
+      for item in 0..items { frontier.add("host{host}", item) }
+    }
+
+    for host in 0..hosts { expect frontier.forget("host{host}").size == items }
+    expect start - memory_left() <= (hosts + 1) * bytes_per_name
+    expect frontier.size == 0
+  })
+}
+
+test "asking about hosts that were never added, reviving or forgetting them takes no memory" {
   tasks.isolated(limits: counted, () => {
     var frontier = Frontier<Int>.new()
     start = memory_left()
     for host in 0..1000 {
       frontier.revive("host{host}")
+      expect frontier.forget("host{host}").is_empty()
       expect not frontier.is_down("host{host}")
     }
 
@@ -101,7 +118,7 @@ fn flood(edit frontier: Frontier<Int>, edit now: MonotonicTime, edit rng: random
   host = "host{rng.below(host_count)}"
   machine = "machine{rng.below(machine_count)}"
   count = rng.below(1500)
-  match rng.below(8) {
+  match rng.below(9) {
     0 => for item in 0..count { frontier.add(host, item, rng.below(3)) }
     1 => for item in 0..count % 200 { frontier.add("host{item % host_count}", item) }
     2 | 3 => visit(edit frontier, edit now, count)
@@ -109,6 +126,7 @@ fn flood(edit frontier: Frontier<Int>, edit now: MonotonicTime, edit rng: random
     5 => for gap in 0..count {
       frontier.set_machine_limits(machine, MachineLimits { gap: gap % 7 * 1s })
     }
+    6 => for leaver in count % 30..host_count { _ = frontier.forget("host{leaver}") }
     else => for mover in count % 4..host_count { frontier.set_machine("host{mover}", machine) }
   }
 }

@@ -12,7 +12,7 @@ const gap = 10ms
 const first_backoff = 80ms
 const hosts: List<Text> = ["a", "b", "c", "alone"]
 
-shared port Work = Dispatcher { next, finish, finish_failed, collect }
+shared port Work = Dispatcher { next, finish, finish_failed, collect, resubscribe }
 shared port Web = Servers { arrive, leave, served }
 
 type Dispatcher { frontier: Frontier<Int> }
@@ -28,6 +28,13 @@ fn Dispatcher.finish_failed(edit self, visit: Visit<Int>, took: Duration) fails 
 }
 
 fn Dispatcher.collect(edit self) -> List<GivenUp<Int>> { @frontier.collect_given_up() }
+
+// Forgets a host, and at once gives it its machine and its waiting pages again.
+fn Dispatcher.resubscribe(edit self, host: Str) {
+  forgotten = @frontier.forget(host)
+  if host != "alone" { @frontier.set_machine(host, "shared") }
+  for page in forgotten { @frontier.add(host, page.item) }
+}
 
 type Servers {
   refusals: Map<Text, Int> = Map(),  // How many of its first visits each host refuses.
@@ -117,5 +124,35 @@ test "workers that run at once back off from failing servers, and lose only a de
     simulate(only: [], () => tasks.each_index(5, _ => work()))
     expect Web.served().sorted() == live.sorted()
     expect Work.collect().map(lost => (lost.host, lost.item)).sorted() == dead
+  }
+}
+
+fn keep_resubscribing() {
+  for _ in 0..20 {
+    _ = tasks.sleep(Sim.below(40) * 1ms)
+    Work.resubscribe(hosts[Sim.below(hosts.size)])
+  }
+}
+
+test "forgetting hosts while workers run crowds no server, and loses or repeats no page" {
+  machine_limits = MachineLimits { max_open: 2, gap }
+  var frontier =
+    Frontier<Int>.new(Policy { min_rest, rest_factor: 0, machine_limits, first_backoff })
+  var expected = List<(Text, Int)>()
+  for host in hosts {
+    if host != "alone" { frontier.set_machine(host, "shared") }
+    for page in 0..pages {
+      frontier.add(host, page)
+      expected.push((host, page))
+    }
+  }
+
+  servers = Servers { refusals: Map.of_pairs([("a", 1), ("alone", 1)]) }
+  with Work = Dispatcher { frontier }, Web = take servers {
+    simulate(only: [], () => tasks.each_index(6, task => {
+      if task == 0 { keep_resubscribing() } else { work() }
+    }))
+
+    expect Web.served().sorted() == expected.sorted()
   }
 }
