@@ -206,6 +206,21 @@ pub spec fn Ledger.has_moved(self, before: Ledger, id: Size, machine: Size) -> B
     }
 }
 
+// Whether this host has a new one's settings and no failures, and its open or last visit counts
+// against just the real machines that it did. No other host and no real machine has changed.
+pub spec fn Ledger.has_forgotten(self, before: Ledger, id: Size) -> Bool {
+  host = @host(id)
+  host.machine == unknown_machine
+    and host.crawl_delay == 0s
+    and host.failures == 0
+    and host.last_used() == before.host(id).last_used()
+    and (every machine: Size {
+      machine == unknown_machine or host.occupies(machine) == before.host(id).occupies(machine)
+    })
+    and @has_hosts_of(before, apart_from: id)
+    and @has_machines_of(before, apart_from: unknown_machine)
+}
+
 // Whether each visit that was open still is, and counts against the machines that it did.
 pub spec fn Ledger.keeps_open_visits_of(self, before: Ledger) -> Bool {
   every id, was in before.hosts {
@@ -306,6 +321,7 @@ pub fn Ledger.revive(edit self, host: Size) {
 // server doesn't forget those.
 pub fn Ledger.forget(edit self, host: Size) {
   require host < @hosts.size
+  claim @has_forgotten(old self, host)
 
   @set_machine(host, unknown_machine)
   @set_crawl_delay(host, 0s)

@@ -106,18 +106,20 @@ pub type Frontier<Item: Owned> {
     every other, other_id in @machine_ids { name == other or id != other_id }
   }
   claim every pub method { @keeps_names_of(old self) }
-  // Only `add`, `next` and a failure change the waiting items, only a report closes a visit, and
-  // only a new visit replaces a rest.
+  // Only `add`, `next`, a failure and `forget` change the waiting items, only a report closes a
+  // visit, and only a new visit replaces a rest.
   claim every pub method except [add, finish_failed] { @arrivals == old @arrivals }
-  claim every pub method except [add, next, finish_failed] {
+  claim every pub method except [add, next, finish_failed, forget] {
     @has_backlogs_of(old self, apart_from: none)
   }
   claim every pub method except [finish, finish_failed] {
     @ledger.keeps_open_visits_of(old @ledger)
   }
   claim every pub method except [next] { @ledger.keeps_rests_of(old @ledger) }
-  // Only `add` brings an item in, and only a success or a collection takes one out.
-  claim every pub method except [add, finish, collect_given_up] { @held() == (old self).held() }
+  // Only `add` brings an item in, and only a success, a collection or `forget` takes one out.
+  claim every pub method except [add, finish, collect_given_up, forget] {
+    @held() == (old self).held()
+  }
   // Only `add` and a failure give an item up, and it stays until it's collected.
   claim every pub method except [add, finish_failed, collect_given_up] {
     identical(@given_up, old @given_up)
@@ -126,8 +128,9 @@ pub type Frontier<Item: Owned> {
   claim every pub method except [next] {
     every id: Size { @last_attempt(id) == (old self).last_attempt(id) }
   }
-  // Only a report or a revival changes a host's failures, so they follow it when it moves.
-  claim every pub method except [finish, finish_failed, revive] {
+  // Only a report, a revival or `forget` changes a host's failures, so they follow it when it
+  // moves.
+  claim every pub method except [finish, finish_failed, revive, forget] {
     every id: Size { @ledger.host(id).failures == (old @ledger).host(id).failures }
   }
   // Only `next` moves the time, so a report from the future cuts no other host's rest short.
@@ -138,9 +141,9 @@ pub type Frontier<Item: Owned> {
       if (old self).is_spent(used) { @is_spent(used) }
     }
   }
-  // A setting lasts until its own call changes it.
+  // A setting lasts until its own call changes it, or its host is forgotten.
   claim every pub method { @ledger.policy == old @ledger.policy }
-  claim every pub method except [set_machine] {
+  claim every pub method except [set_machine, forget] {
     every id: Size { @ledger.host(id).machine == (old @ledger).host(id).machine }
   }
   claim every pub method except [set_machine_limits] {
@@ -148,7 +151,7 @@ pub type Frontier<Item: Owned> {
       @ledger.machine(id).limits == (old @ledger).machine(id).limits
     }
   }
-  claim every pub method except [set_crawl_delay] {
+  claim every pub method except [set_crawl_delay, forget] {
     every id: Size {
       @ledger.host(id).crawl_delay == (old @ledger).host(id).crawl_delay
     }
@@ -358,6 +361,27 @@ pub fn Frontier.revive(edit self, host: Str) {
 // Removes and returns a host's waiting items, best first, and leaves it with no machine, crawl
 // delay or failures. It closes no visit, and shortens no rest or backoff that has begun.
 pub fn Frontier.forget(edit self, host: Str) -> List<Forgotten<Item>> {
+  spec named = (old self).host_names.position(canonical(host))
+
+  claim if named is none { result.size == 0 and identical(self, old self) }
+  claim if named is some(id) {
+    any removed: List<Entry<Item>> {
+      is_permutation(removed, (old self).backlog(id))
+        and is_best_first(removed)
+        and are_returned_as(removed, result)
+    }
+  }
+
+  claim if named is some(id) {
+    @backlog(id).size == 0 and @ledger.has_forgotten(old @ledger, id)
+  }
+
+  claim @has_backlogs_of(old self, apart_from: named)
+  claim @held() == (old self).held() - result.size
+  claim not @is_down(host)
+  claim never panics
+  claim terminates
+
   id = @host_names.position(canonical(host)) else return []
   entries = @backlogs[id].pop_all()
   @size -= entries.size

@@ -20,6 +20,7 @@ pub type Call =
   | set_machine_limits(Text, MachineLimits)
   | set_crawl_delay(Text, Duration)
   | revive(Text)
+  | forget(Text)
   | collect_given_up
 
 // Returns whether the report was accepted.
@@ -50,6 +51,7 @@ fn make(edit frontier: Frontier<Int>, call: Call) -> Visit<Int>? {
     :set_machine_limits(machine, limits) => frontier.set_machine_limits(machine, limits)
     :set_crawl_delay(host, delay) => frontier.set_crawl_delay(host, delay)
     :revive(host) => frontier.revive(host)
+    :forget(host) => _ = frontier.forget(host)
     :collect_given_up => _ = frontier.collect_given_up()
   }
 
@@ -139,10 +141,11 @@ pub fn failing_host_is_left_alone(
   last
 }
 
-// A host that's down stays down, and no call gets it visited, until it's revived.
+// A host that's down stays down, and no call gets it visited, until it's revived or forgotten.
 pub fn down_host_is_left_alone(edit frontier: Frontier<Int>, host: Str, call: Call) -> Visit<Int>? {
   claim if (old frontier).is_down(host) {
-    (frontier.is_down(host) or (call is :revive(revived) and is_same_name(revived, host)))
+    (frontier.is_down(host)
+        or (call is :revive(named) | :forget(named) and is_same_name(named, host)))
       and not (result is some(visit) and visit.is_to(host))
   }
 

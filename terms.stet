@@ -136,6 +136,15 @@ spec fn is_best_first<Item: Owned>(entries: [Entry<Item>]) -> Bool {
   }
 }
 
+// Whether these are the same items in the same order, each with its priority and its tries.
+spec fn are_returned_as<Item: Owned>(entries: [Entry<Item>], returned: [Forgotten<Item>]) -> Bool {
+  returned.size == entries.size and every at, entry in entries {
+    identical(returned[at].item, entry.item)
+      and returned[at].priority == entry.rank.priority()
+      and returned[at].tries == entry.tries
+  }
+}
+
 // Whether this host's item is at this position among those that have been given up.
 spec fn Frontier.has_given_up(
   self,
