@@ -304,6 +304,10 @@ pub fn Frontier.finish_failed(
     }
   }
 
+  claim if succeeds {
+    @has_lost_only_waiting(old self, ticket.id.host, apart_from: old item)
+  }
+
   claim never panics except [too_many_items]
   claim before too_many_items() { (old self).arrivals == Int.max_value() }
   claim terminates
@@ -327,6 +331,7 @@ pub fn Frontier.finish_failed(
   }
 
   prove @has_admitted(old self, host, retry, stranded: all)
+  proof stranded_items_were_waiting(self, old self, host, retry, all)
 }
 
 // Returns whether a host's failures in a row have reached the policy's limit.

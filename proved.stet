@@ -166,6 +166,36 @@ pub fn failure_costs_no_other_host(
   proof_only(failed.is_same_elsewhere(succeeded, report.ticket))
 }
 
+spec fn Call.brings_in(self, item: Int) -> Bool {
+  (self is :add(_, added, _) and added == item)
+    or (self is :finish(report) and report.handed_back == item)
+}
+
+// Forgetting a host leaves none of its items waiting, and gives none up.
+pub fn forgotten_item_is_gone(edit frontier: Frontier<Int>, host: Str, item: Int) {
+  claim not frontier.has_waiting(host, item)
+  claim frontier.has_lost(host, item) == (old frontier).has_lost(host, item)
+
+  _ = frontier.forget(host)
+}
+
+// An item that's gone stays gone, and no call gets it released or given up, unless the call brings
+// it in again.
+pub fn gone_item_stays_gone(
+  edit frontier: Frontier<Int>,
+  host: Str,
+  item: Int,
+  call: Call,
+) -> Visit<Int>? {
+  spec is_gone = not (old frontier).has_waiting(host, item) and not call.brings_in(item)
+
+  claim if is_gone { not frontier.has_waiting(host, item) }
+  claim if is_gone and frontier.has_lost(host, item) { (old frontier).has_lost(host, item) }
+  claim if is_gone and result is some(visit) { not (visit.is_to(host) and visit.item == item) }
+
+  make(edit frontier, call)
+}
+
 // The rest say that what's done to other hosts and machines never changes when a host is ready.
 
 pub fn add_anywhere(edit frontier: Frontier<Int>, host: Str, other: Str, item: Int, priority: Int) {
@@ -218,4 +248,12 @@ pub fn revive_anywhere(edit frontier: Frontier<Int>, host: Str, other: Str) {
   claim frontier.keeps_ready_time(old frontier, host)
 
   frontier.revive(other)
+}
+
+// This holds even for a host on the same machine, and nothing else of that host's changes either.
+pub fn forget_elsewhere(edit frontier: Frontier<Int>, host: Str, other: Str) {
+  claim is_same_name(other, host)
+    or (frontier.keeps_ready_time(old frontier, host) and frontier.keeps_host(old frontier, host))
+
+  _ = frontier.forget(other)
 }

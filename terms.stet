@@ -128,6 +128,21 @@ spec fn Frontier.has_admitted(
     and @arrivals == before.arrivals
 }
 
+// Whether each item that has been given up since, apart from one, was waiting for this host.
+spec fn Frontier.has_lost_only_waiting(
+  self,
+  before: Frontier<Item>,
+  id: Size,
+  apart_from: Item,
+) -> Bool {
+  every at in before.given_up.size..@given_up.size {
+    identical(@given_up[at].item, apart_from)
+      or (id < @host_names.size
+        and @given_up[at].host == @host_names.key_at(id)
+        and any entry in before.backlog(id) { identical(entry.item, @given_up[at].item) })
+  }
+}
+
 spec fn is_best_first<Item: Owned>(entries: [Entry<Item>]) -> Bool {
   every at in 1..entries.size {
     (ahead, behind) = (entries[at - 1].rank, entries[at].rank)
@@ -250,6 +265,24 @@ internal spec fn Frontier.is_same_elsewhere(self, other: Frontier<Item>, ticket:
     }
 }
 
+internal spec fn Frontier.has_waiting(self, host: Str, item: Item) -> Bool {
+  id = @host_names.position(canonical(host)) else return false
+  @backlog(id).count(entry => identical(entry.item, item)) > 0
+}
+
+// Whether this host's item has been given up, and not yet collected.
+internal spec fn Frontier.has_lost(self, host: Str, item: Item) -> Bool {
+  any lost in @given_up { lost.host == canonical(host) and identical(lost.item, item) }
+}
+
+// Whether this host, if it was known before, has the same items, tries, failures and settings.
+internal spec fn Frontier.keeps_host(self, before: Frontier<Item>, host: Str) -> Bool {
+  id = before.host_names.position(canonical(host)) else return true
+  identical(@backlog(id), before.backlog(id))
+    and @last_attempt(id) == before.last_attempt(id)
+    and @ledger.host(id) == before.ledger.host(id)
+}
+
 internal spec fn Visit.is_to(self, host: Str) -> Bool { @host == canonical(host) }
 
 internal spec fn is_same_name(a: Str, b: Str) -> Bool { canonical(a) == canonical(b) }
@@ -300,4 +333,21 @@ proof fn best_front_is_best<Item: Owned>(frontier: Frontier<Item>, host: Size, n
   }
 
   claim frontier.is_best(host, now)
+}
+
+proof fn stranded_items_were_waiting<Item: Owned>(
+  after: Frontier<Item>,
+  before: Frontier<Item>,
+  id: Size,
+  entry: Entry<Item>,
+  stranded: [Entry<Item>],
+) {
+  require after.has_admitted(before, id, entry, stranded)
+
+  claim after.has_lost_only_waiting(before, id, apart_from: entry.item)
+
+  first = before.given_up.size + 1
+  prove every at in first..after.given_up.size {
+    after.has_given_up(at, id, stranded[at - first], :host_down)
+  }
 }
