@@ -60,6 +60,7 @@ This prints the shop and the news site at once, and the blog a second later, sin
 | `collect_given_up()` | Removes and returns the given-up items, in the order given up. Each is a `GivenUp { host, item, priority, tries, reason }`. |
 | `is_down(host)` | Says whether a host is down. |
 | `revive(host)` | Leaves a host up, with no failures in a row. It shortens no rest or backoff, and brings no item back. |
+| `forget(host)` | Removes and returns a host's waiting items, best first. Each is a `Forgotten { item, priority, tries }`. The host is left up, with no machine, crawl delay or failures in a row. |
 | `set_machine(host, machine)` | Says which machine a host is on, by any name, such as its IP address. The host's open or last visit counts against that machine. |
 | `set_machine_limits(machine, limits)` | Gives a machine its own limits. |
 | `set_crawl_delay(host, delay)` | Sets a pause that follows every visit to a host. |
@@ -71,6 +72,8 @@ This prints the shop and the news site at once, and the blog a second later, sin
 - If the host is now down, the item is given up as `:host_down`, unless it's out of tries. The host's waiting items follow, best first, and so does any that's added before it's revived.
 
 Given-up items don't count as waiting, so `:done` can come before they're collected.
+
+**Forgetting a host doesn't let you crowd it.** Items that you add for it later still wait for a rest, a requested pause or a backoff that has begun. A visit that's open stays open, and keeps its place on its machine until you report it. If it fails, that's the host's first failure in a row, and its item waits again or is given up as usual. So to be rid of that item too, forget the host again after the report. Forgotten items aren't given up, and those that already were stay until they're collected.
 
 A refusal holds your type of item, so a function that reports failures to frontiers of two types has to catch one of them.
 
@@ -90,9 +93,9 @@ Give a ticket to the frontier that it came from. Another one refuses it, unless 
 
 Pass a bare host name, with no scheme or port, and in Punycode if it isn't ASCII. Case and final dots are ignored, in a machine's name too. Nothing else is, so write each IPv6 address in one way. NOTES.md has the finer rules.
 
-Adding, releasing and finishing an item take logarithmic time on average, which came to 1 to 7 µs in all with a million items on up to 100,000 hosts. One call can take longer: `next` took a quarter of a second when a million rests had ended at once. If a host moves during a visit, `set_machine` and `finish` go through every machine that it has been on since the visit began. A failure costs about what a report and an add do, and one that takes its host down also sorts that host's items, which took 0.2 s for a million.
+Adding, releasing and finishing an item take logarithmic time on average, which came to 1 to 7 µs in all with a million items on up to 100,000 hosts. One call can take longer: `next` took a quarter of a second when a million rests had ended at once. If a host moves during a visit, `set_machine`, `forget` and `finish` go through every machine that it has been on since the visit began. A failure costs about what a report and an add do, and one that takes its host down also sorts that host's items, which took 0.2 s for a million. Forgetting a host sorts its items too, and took 0.15 s for a million.
 
-Each host and machine keeps a record of a few hundred bytes for as long as the frontier lives. The rest of its memory follows the items that are waiting or given up, and is given back as they're released or collected. So a program that runs for long should collect as it goes.
+Each host and machine keeps a record of a few hundred bytes for as long as the frontier lives, even if it's forgotten. The rest of its memory follows the items that are waiting or given up, and is given back as they're released, collected or forgotten. So a program that runs for long should collect as it goes.
 
 ## What's proved
 The claims are in polite.stet. proved.stet has those that take a caller's side.
@@ -111,17 +114,23 @@ The claims are in polite.stet. proved.stet has those that take a caller's side.
 - `:done` means that no item is waiting and no visit is open. `size` and `open_visits()` are exact.
 
 **Items**
-- An item waits until it's released or given up. Once released, it waits again only if its visit is reported as failed, with its priority and with that try counted. No item is released more often than `max_tries`.
+- An item waits until it's released, given up or forgotten. Once released, it waits again only if its visit is reported as failed, with its priority and with that try counted. No item is released more often than `max_tries`.
 - An item is given up just when it fails its last try or its host is down, with the reason and in the order given under Calls. It then stays until it's collected, and is collected once.
 
 **Failures**
-- A host isn't visited until its backoff has passed. That's the first backoff, doubled for each further failure in a row, up to the longest. Only a report of its own visit or its own revival changes a host's count, and a revival shortens no wait.
-- A host is down just when its count has reached the limit. It then has no item waiting, and gets no visit until it's revived.
+- A host isn't visited until its backoff has passed. That's the first backoff, doubled for each further failure in a row, up to the longest. Only a report of its own visit, its own revival or being forgotten changes a host's count, and a revival shortens no wait.
+- A host is down just when its count has reached the limit. It then has no item waiting, and gets no visit until it's revived or forgotten.
 - A failure leaves every machine and every other host as an ordinary report of that visit would: with the same items, tries and count, and ready at the same time.
+
+**Forgetting**
+- Forgetting a host returns each of its waiting items once, best first, with its priority and tries. None is then waiting, and no later call releases one or gives it up, unless you add it again or hand it back. The items that were given up stay as they are.
+- The host is then up, with no machine, crawl delay or failures in a row. Its open visit, or its rest and backoff, stay as they were.
+- No machine changes, and no other host does: each has the same items, tries, failures and settings, and is ready at the same time.
+- Forgetting a host that was never named returns nothing and changes nothing.
 
 **Names and settings**
 - Two names mean the same host, or the same machine, exactly when they differ only in ASCII case and final dots.
-- A machine's limits, a host's machine and a crawl delay each apply only to what was named, and last until they're set again. Until then a machine has the policy's limits, and a host has no machine and no delay.
+- A machine's limits, a host's machine and a crawl delay each apply only to what was named, and last until they're set again or their host is forgotten. At first a machine has the policy's limits, and a host has no machine and no delay.
 
 **Every call returns.** None loops forever or panics, apart from making an item wait for the 2^63rd time, counting both new items and retries.
 
@@ -141,4 +150,4 @@ A policy or a machine's limits with a value out of range panics where you make i
 - That memory is given back.
 - That a million items go through. The times above were measured, and no test or claim bounds them.
 
-The proved rules are also compared with a plain model, under generated policies, spellings, failures and mistaken reports.
+The proved rules are also compared with a plain model, under generated policies, spellings, failures, forgotten hosts and mistaken reports.
