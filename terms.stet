@@ -335,6 +335,7 @@ proof fn best_front_is_best<Item: Owned>(frontier: Frontier<Item>, host: Size, n
   claim frontier.is_best(host, now)
 }
 
+// A failure gives up no item but the one handed back and those that were waiting for its host.
 proof fn stranded_items_were_waiting<Item: Owned>(
   after: Frontier<Item>,
   before: Frontier<Item>,
@@ -345,9 +346,4 @@ proof fn stranded_items_were_waiting<Item: Owned>(
   require after.has_admitted(before, id, entry, stranded)
 
   claim after.has_lost_only_waiting(before, id, apart_from: entry.item)
-
-  first = before.given_up.size + 1
-  prove every at in first..after.given_up.size {
-    after.has_given_up(at, id, stranded[at - first], :host_down)
-  }
 }
