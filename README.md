@@ -73,7 +73,9 @@ This prints the shop and the news site at once, and the blog a second later, sin
 
 Given-up items don't count as waiting, so `:done` can come before they're collected.
 
-**Forgetting a host doesn't let you crowd it.** Items that you add for it later still wait for a rest, a requested pause or a backoff that has begun. A visit that's open stays open, and keeps its place on its machine until you report it. If it fails, that's the host's first failure in a row, and its item waits again or is given up as usual. So to be rid of that item too, forget the host again after the report. Forgotten items aren't given up, and those that already were stay until they're collected.
+**Forgetting a host drops its machine and its crawl delay at once.** Its later visits, including retries, obey neither until you set them again. They do still wait for a rest, a requested pause or a backoff that has begun. Forgotten items aren't given up, and those that already were stay until they're collected.
+
+A visit that's open when you forget its host stays open, and keeps its place on its machine until you report it. If it fails, that's the host's first failure in a row, and its item waits again or is given up as usual. To stop the retry, forget the host again after the report. That also removes any items and settings that you've given it since.
 
 A refusal holds your type of item, so a function that reports failures to frontiers of two types has to catch one of them.
 
@@ -101,12 +103,13 @@ Each host and machine keeps a record of a few hundred bytes for as long as the f
 The claims are in polite.stet. proved.stet has those that take a caller's side.
 
 **Hosts**
-- A host never has two visits open. Until a visit's own ticket is handed back, no calls get its host released again. That ticket is accepted once, and never again. Either kind of report is refused as `:not_open` just when the visit isn't open, and otherwise only for a negative `took`. A refusal changes nothing.
+- A host never has two visits open. A visit stays open until you report it with its own ticket, which works only once.
+- A report is refused just when its visit isn't open (`:not_open`), or else its `took` is negative. A refusal changes nothing.
 - A host isn't visited until its rest and its crawl delay have passed, counting from the end of its last visit. A rest is at least the pause that was reported, and otherwise follows the policy.
 
 **Machines**
 - A visit starts only if its machine has room, and its gap has passed since the latest start or end of a visit that counts against it.
-- A visit counts against the machine that its host was on when it started, and each that the host is put on before its next visit, however late. It still does once the host has moved away, and it counts against no other.
+- A visit counts against the machine that its host was on when it started. It also counts against any that you put the host on before its next visit, and against no other. Moving the host away doesn't undo that.
 
 **Order**
 - A host is ready as soon as its own rest and its own machine allow. What's done to other hosts and machines never changes that time, unless it involves this host's machine.
@@ -114,29 +117,31 @@ The claims are in polite.stet. proved.stet has those that take a caller's side.
 - `:done` means that no item is waiting and no visit is open. `size` and `open_visits()` are exact.
 
 **Items**
-- An item waits until it's released, given up or forgotten. Once released, it waits again only if its visit is reported as failed, with its priority and with that try counted. No item is released more often than `max_tries`.
+- An item waits until it's released, given up or forgotten. Once released, it waits again only if you report that its visit failed. It then keeps its priority, and has used up a try. No item is released more often than `max_tries`.
 - An item is given up just when it fails its last try or its host is down, with the reason and in the order given under Calls. It then stays until it's collected, and is collected once.
 
 **Failures**
-- A host isn't visited until its backoff has passed. That's the first backoff, doubled for each further failure in a row, up to the longest. Only a report of its own visit, its own revival or being forgotten changes a host's count, and a revival shortens no wait.
-- A host is down just when its count has reached the limit. It then has no item waiting, and gets no visit until it's revived or forgotten.
-- A failure leaves every machine and every other host as an ordinary report of that visit would: with the same items, tries and count, and ready at the same time.
+- A host isn't visited until its backoff has passed. That's the first backoff, doubled for each further failure in a row, up to the longest.
+- A host's failures in a row change only when you report its visit, revive it or forget it. Reviving it shortens no wait.
+- A host is down just when its failures in a row have reached `down_after`. It then has no item waiting, and gets no visit until it's revived or forgotten.
+- A failure leaves every machine and every other host as a success would: with the same items, tries and failures, and ready at the same time.
 
 **Forgetting**
-- Forgetting a host returns each of its waiting items once, best first, with its priority and tries. None is then waiting, and no later call releases one or gives it up, unless you add it again or hand it back. The items that were given up stay as they are.
+- Forgetting a host returns each of its waiting items once, best first, with its priority and tries. No later call releases one or gives it up, unless you add it again or hand it back. An item that's being visited isn't returned, and may still be retried or given up. Those already given up stay as they are.
 - The host is then up, with no machine, crawl delay or failures in a row. Its open visit, or its rest and backoff, stay as they were.
 - No machine changes, and no other host does: each has the same items, tries, failures and settings, and is ready at the same time.
 - Forgetting a host that was never named returns nothing and changes nothing.
 
 **Names and settings**
 - Two names mean the same host, or the same machine, exactly when they differ only in ASCII case and final dots.
-- A machine's limits, a host's machine and a crawl delay each apply only to what was named, and last until they're set again or their host is forgotten. At first a machine has the policy's limits, and a host has no machine and no delay.
+- A machine's limits, a host's machine and a crawl delay each apply only to what was named, and last until they're set again. Forgetting a host also drops its machine and its delay. At first a machine has the policy's limits, and a host has no machine and no delay.
 
-**Every call returns.** None loops forever or panics, apart from making an item wait for the 2^63rd time, counting both new items and retries.
+**Every call returns.** None loops forever, and none panics until 2^63 items and retries have been queued.
 
 ## Where the proofs stop
 - They're about one frontier. Two frontiers can each have a visit open to the same host, and can then give equal tickets, as described under Calls. Either of those closes either visit.
-- They take your word for the time, and for a visit having ended. A wait that would run past `MonotonicTime.distant_future()` ends there, so once `next` has been given that time, nothing waits at all.
+- They go by a host's current machine and crawl delay. A forgotten host has neither, so it can be visited while its old machine is full, or before its old delay has passed.
+- They take your word for the time, and for a visit having ended. No call undoes a time, a `took` or a pause that's far too large. A wait that would run past `MonotonicTime.distant_future()` ends there, so once `next` has been given that time, nothing waits at all.
 - They take your word for the item that you hand back. Whatever it is takes the released item's place, with its host, priority and tries.
 - They're checked for a frontier of Int. The code never looks inside an item, and other types are only tested.
 - They assume that memory doesn't run out, and that Stet's own libraries meet their claims.
