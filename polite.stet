@@ -39,13 +39,14 @@ Refused<Item: Owned> is Shown {
   fn text(self) -> Text { "{@reason}" }
 }
 
-pub type GiveUpReason = out_of_tries | host_down
+pub type GiveUpReason = out_of_tries | host_down | host_forgotten
 
 GiveUpReason is Shown {
   fn text(self) -> Text {
     match self {
       :out_of_tries => "out of tries"
       :host_down => "host down"
+      :host_forgotten => "host forgotten"
     }
   }
 }

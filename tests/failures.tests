@@ -1,12 +1,8 @@
 // Failed visits, as a caller sees them. Unless a test says otherwise, a visit takes no time.
 
-import polite { Frontier, GiveUpReason, GivenUp, Next, Policy, Refused, Visit }
+import polite { Frontier, Next, Policy, Refused, Visit }
 import ../helpers { at }
-import ./visits { expect_visit, fail_visit, frontier_of, pass_visit }
-
-fn given_up(item: Str, tries: Int, reason: GiveUpReason, priority: Int = 0) -> GivenUp<Text> {
-  GivenUp { host: "a", item, priority, tries, reason }
-}
+import ./visits { expect_visit, fail_visit, frontier_of, given_up, pass_visit }
 
 test "an item that fails three times is given up, and collected once" {
   var frontier = frontier_of(["x"])

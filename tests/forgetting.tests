@@ -2,7 +2,7 @@
 
 import polite { Forgotten, Frontier, GivenUp, MachineLimits, Policy }
 import ../helpers { at }
-import ./visits { expect_visit, fail_visit, frontier_of, pass_visit }
+import ./visits { expect_visit, fail_visit, frontier_of, given_up, pass_visit }
 
 fn forgotten(item: Str, priority: Int = 0, tries: Int = 0) -> Forgotten<Text> {
   Forgotten { item, priority, tries }
@@ -150,6 +150,26 @@ test "a visit that fails after its host is forgotten is a first failure, and its
 
   expect frontier.forget("a") == [forgotten("x", tries: 2)]
   expect frontier.next(at(30s)) is :done
+}
+
+test "a visit that fails after its host is forgotten isn't retried, so it can't crowd a machine" {
+  var frontier = frontier_of(["x"])
+  for host in ["a", "b"] { frontier.set_machine(host, "shared") }
+  frontier.set_crawl_delay("a", 600s)
+  frontier.add("b", "y")
+  x = expect_visit(edit frontier, 0s, "x", 1)
+  expect frontier.forget("a").is_empty()
+  frontier.finish_failed(x.ticket, x.item, at(0s), took: 0s)
+  expect frontier.size == 1
+  expect frontier.next(at(0s)) == :wait_until(at(1s))
+
+  y = expect_visit(edit frontier, 29s, "y", 1)
+  expect frontier.next(at(30s)) is :busy
+  frontier.finish(y.ticket, at(30s), took: 0s)
+  expect frontier.next(at(30s)) is :done
+  lost = frontier.collect_given_up()
+  expect lost == [given_up("x", 1, :host_forgotten)]
+  expect "{lost[0].reason}" == "host forgotten"
 }
 
 unique type Job { number: Int }

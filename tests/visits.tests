@@ -1,6 +1,6 @@
 // Helpers for tests that take a caller's side.
 
-import polite { Frontier, Policy, Visit }
+import polite { Frontier, GiveUpReason, GivenUp, Policy, Visit }
 import ../helpers { at }
 
 // All of the items are on host a.
@@ -8,6 +8,10 @@ pub fn frontier_of(items: [Str], policy: Policy = Policy {}) -> Frontier<Text> {
   var frontier = Frontier<Text>.new(policy)
   for item in items { frontier.add("a", item) }
   frontier
+}
+
+pub fn given_up(item: Str, tries: Int, reason: GiveUpReason, priority: Int = 0) -> GivenUp<Text> {
+  GivenUp { host: "a", item, priority, tries, reason }
 }
 
 pub fn expect_visit(
