@@ -196,6 +196,29 @@ pub fn gone_item_stays_gone(
   make(edit frontier, call)
 }
 
+// Nor does an item come back that was being visited when its host was forgotten. Whatever happens
+// before that visit is reported, the report makes nothing wait.
+pub fn forgotten_visit_is_not_retried(
+  edit frontier: Frontier<Int>,
+  host: Str,
+  calls: [Call],
+  report: Report,
+) -> ProofOnly<Bool> {
+  spec was_open = (old frontier).is_visiting(host, report.ticket)
+
+  claim if was_open { result }
+
+  _ = frontier.forget(host)
+  for call in calls {
+    if call is :finish(other) and other.ticket == report.ticket { continue }
+    _ = make(edit frontier, call)
+  }
+
+  spec before = frontier
+  _ = finish(edit frontier, report)
+  proof_only(frontier.has_backlogs_of(before, apart_from: none))
+}
+
 // The rest say that what's done to other hosts and machines never changes when a host is ready.
 
 pub fn add_anywhere(edit frontier: Frontier<Int>, host: Str, other: Str, item: Int, priority: Int) {

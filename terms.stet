@@ -52,7 +52,7 @@ spec fn Frontier.last_attempt(self, host: Int) -> Attempt {
 }
 
 // Whether every other host has the same items in both frontiers.
-spec fn Frontier.has_backlogs_of(self, other: Frontier<Item>, apart_from: Int?) -> Bool {
+internal spec fn Frontier.has_backlogs_of(self, other: Frontier<Item>, apart_from: Int?) -> Bool {
   every host: Size {
     apart_from == host or identical(@backlog(host), other.backlog(host))
   }
@@ -185,6 +185,11 @@ internal spec fn Frontier.is_open(self, ticket: Ticket) -> Bool {
     and host.activity is :visiting(visit)
     and visit.serial == ticket.id.serial
     and visit.started == ticket.id.started
+}
+
+// Whether this ticket's visit is open, and is to this host.
+internal spec fn Frontier.is_visiting(self, host: Str, ticket: Ticket) -> Bool {
+  @is_open(ticket) and @host_names.position(canonical(host)) == ticket.id.host
 }
 
 // Whether a ticket's number has been given out, and isn't that of its host's open visit.

@@ -61,6 +61,7 @@ data PastVisit {
   ended: Int? = none,
   rest: Int = 0,
   machines: List<Machine>,
+  is_forgotten: Bool = false,  // Whether its host has been forgotten since it started.
 }
 
 type Model {
@@ -120,12 +121,15 @@ fn Model.give_up(edit self, lost: Waiting, reason: GiveUpReason) {
   @given_up.push(GivenUp { host: "host{host}", item, priority, tries: @tries(item), reason })
 }
 
-fn Model.note_failure(edit self, failed: Waiting) {
-  host = failed.host
+fn Model.note_failure(edit self, visit: PastVisit) {
+  host = visit.host
+  failed = Waiting { host, item: visit.item, priority: visit.priority }
   @failures[host] += 1
   if @rules.down_after is some(limit) and @failures[host] == limit { @down.add(host) }
 
-  if @tries(failed.item) == @rules.max_tries {
+  if visit.is_forgotten {
+    @give_up(failed, :host_forgotten)
+  } else if @tries(failed.item) == @rules.max_tries {
     @give_up(failed, :out_of_tries)
   } else if @down.has(host) {
     @give_up(failed, :host_down)
@@ -224,7 +228,7 @@ fn Model.check_finish(edit self, edit frontier: Frontier<Int>, index: Int, repor
     send(edit frontier, visit, ended, report)
     var rest = @rules.rest(report)
     if report.is_failure {
-      @note_failure(Waiting { host: visit.host, item: visit.item, priority: visit.priority })
+      @note_failure(visit)
       rest = max(rest, @rules.backoff(@failures[visit.host]))
     } else {
       @failures[visit.host] = 0
@@ -246,6 +250,10 @@ fn Model.check_forget(edit self, edit frontier: Frontier<Int>, host: Host) {
 
   for each in leaving { @gone.push(each.item) }
   @waiting.retain(each => each.host != host)
+  for edit visit in @visits {
+    if visit.host == host { visit.is_forgotten = true }
+  }
+
   @machine_of.swap_remove(host)
   @crawl_delays.swap_remove(host)
   @failures[host] = 0
