@@ -2,7 +2,6 @@
 
 ## Open questions
 - **Should forgetting a host end its rest or backoff, or its open visit?** The ticket has its later items served like a new host's, which would be at once. That clashes with rules 1, 2, 3 and 9, so here those win: its later items wait for a visit that's open, and for a rest, a requested pause or a backoff that has begun. Otherwise unsubscribing and subscribing again would crowd a server.
-- **What becomes of an item that's being visited when its host is forgotten?** It isn't waiting, so here it isn't returned, and its visit is reported as usual. If that fails, it's the host's first failure in a row, and the item waits again or is given up like any other. Forgetting the host again after the report takes it out, if it's waiting.
 
 ## Rules that must always hold
 1. A host never has two visits open.
@@ -17,6 +16,7 @@
 10. A host's failures never cost another host an item or a try, or delay it more than ordinary reports of the same visits would.
 11. Forgetting a host returns each of its waiting items exactly once, and none of them is released or given up afterwards.
 12. Forgetting a host never changes another host's items, tries, failures or settings, or any machine's limits.
+13. Once I forget a host, no item that I added for it before is released again.
 
 ## Other rules
 - A machine's limits are the most visits that may be open at once, and a gap that follows each start and each end of a visit.

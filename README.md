@@ -73,9 +73,9 @@ This prints the shop and the news site at once, and the blog a second later, sin
 
 Given-up items don't count as waiting, so `:done` can come before they're collected.
 
-**Forgetting a host drops its machine and its crawl delay at once.** Its later visits, including retries, obey neither until you set them again. They do still wait for a rest, a requested pause or a backoff that has begun. Forgotten items aren't given up, and those that already were stay until they're collected.
+**Forgetting a host drops its machine and its crawl delay at once.** Its later visits obey neither until you set them again. They do still wait for a rest, a requested pause or a backoff that has begun. Forgotten items aren't given up, and those that already were stay until they're collected.
 
-A visit that's open when you forget its host stays open, and keeps its place on its machine until you report it. If it fails, that's the host's first failure in a row, and its item waits again or is given up as usual. To stop the retry, forget the host again after the report. That also removes any items and settings that you've given it since.
+A visit that's open when you forget its host stays open, and keeps its place on its machine until you report it. If it fails, its item is given up as `:host_forgotten`, even on its last try.
 
 A refusal holds your type of item, so a function that reports failures to frontiers of two types has to catch one of them.
 

@@ -23,7 +23,12 @@ FinishError is Shown {
 
 // If a host moves during a visit, there's no telling which machine the visit reached. So it counts
 // against all that the host has been on since it started.
-pub data OpenVisit { serial: Int, started: MonotonicTime, machines: List<Size> }
+pub data OpenVisit {
+  serial: Int,
+  started: MonotonicTime,
+  machines: List<Size>,
+  is_forgotten: Bool = false,  // Whether its host has been forgotten since it started.
+}
 
 pub data Rest { from: MonotonicTime, length: Duration }
 pub type Activity = unvisited | visiting(OpenVisit) | resting(Rest)
@@ -106,6 +111,10 @@ pub spec fn Host.is_down(self, policy: Policy) -> Bool {
   @failures >= limit
 }
 
+pub spec fn Host.has_forgotten_visit(self) -> Bool {
+  @activity is :visiting(visit) and visit.is_forgotten
+}
+
 // The start of the host's open visit, or else the end of its last one.
 pub spec fn Host.last_used(self) -> MonotonicTime? {
   match @activity {
@@ -183,6 +192,7 @@ pub spec fn Ledger.has_started(self, before: Ledger, id: VisitId) -> Bool {
     and visit.serial == id.serial
     and visit.started == id.started
     and visit.machines == [machine]
+    and not visit.is_forgotten
     and @host(id.host).failures == before.host(id.host).failures
     and @has_changed_only(before, id.host, [machine])
     and @has_used(before, [machine], id.started)
@@ -201,18 +211,21 @@ pub spec fn Ledger.has_moved(self, before: Ledger, id: Size, machine: Size) -> B
         and still.serial == visit.serial
         and still.started == visit.started
         and still.machines == visit.machines + [machine]
+        and still.is_forgotten == visit.is_forgotten
     } else {
       host.activity == was.activity
     }
 }
 
 // Whether this host has a new one's settings and no failures, and its open or last visit counts
-// against just the real machines that it did. No other host and no real machine has changed.
+// against just the real machines that it did. An open one is marked as forgotten. No other host and
+// no real machine has changed.
 pub spec fn Ledger.has_forgotten(self, before: Ledger, id: Size) -> Bool {
   host = @host(id)
   host.machine == unknown_machine
     and host.crawl_delay == 0s
     and host.failures == 0
+    and host.has_forgotten_visit() == (before.host(id).activity is :visiting(_))
     and host.last_used() == before.host(id).last_used()
     and (every machine: Size {
       machine == unknown_machine or host.occupies(machine) == before.host(id).occupies(machine)
@@ -326,6 +339,12 @@ pub fn Ledger.forget(edit self, host: Size) {
   @set_machine(host, unknown_machine)
   @set_crawl_delay(host, 0s)
   @revive(host)
+  if edit @hosts[host].activity is :visiting(visit) { visit.is_forgotten = true }
+}
+
+// Returns whether a host has a visit open that started before the host was last forgotten.
+pub fn Ledger.has_forgotten_visit(self, host: Size) -> Bool {
+  @hosts.get(host) is some(state) and state.activity is :visiting(visit) and visit.is_forgotten
 }
 
 pub fn Ledger.machine_of(self, host: Size) -> Size {

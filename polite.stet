@@ -134,6 +134,12 @@ pub type Frontier<Item: Owned> {
   claim every pub method except [finish, finish_failed, revive, forget] {
     every id: Size { @ledger.host(id).failures == (old @ledger).host(id).failures }
   }
+  // Only `forget` marks a visit as forgotten, and the mark lasts until that visit is reported.
+  claim every pub method except [finish, finish_failed, forget] {
+    every id: Size {
+      @ledger.host(id).has_forgotten_visit() == (old @ledger).host(id).has_forgotten_visit()
+    }
+  }
   // Only `next` moves the time, so a report from the future cuts no other host's rest short.
   claim every pub method except [next] { @schedule.now == old @schedule.now }
   // A ticket that has been used stays used.
@@ -178,6 +184,7 @@ pub fn Frontier.add(edit self, host: Str, take item: Item, priority: Int = 0) {
       old self,
       id,
       Entry { rank: Rank.of(priority, old @arrivals), item: old item, tries: 0 },
+      is_forgotten: false,
       stranded: [],
     )
   claim @held() == (old self).held() + 1
@@ -263,7 +270,8 @@ pub fn Frontier.finish(
 }
 
 // Reports that a visit has failed, and hands its item back. The host backs off, and the item waits
-// again or is given up. If this is refused, nothing has changed.
+// again or is given up, as it always is if its host was forgotten during the visit. If this is
+// refused, nothing has changed.
 pub fn Frontier.finish_failed(
   edit self,
   ticket: Ticket,
@@ -273,6 +281,7 @@ pub fn Frontier.finish_failed(
   pause: Duration = 0s,
 ) fails Refused<Item> {
   spec attempt = (old self).last_attempt(ticket.id.host)
+  spec was_forgotten = (old @ledger).host(ticket.id.host).has_forgotten_visit()
   spec retry = Entry {
     rank: Rank.of(attempt.priority, old @arrivals),
     item: old item,
@@ -301,7 +310,7 @@ pub fn Frontier.finish_failed(
 
   claim if succeeds {
     any lost: List<Entry<Item>> {
-      @has_admitted(old self, ticket.id.host, retry, stranded: lost)
+      @has_admitted(old self, ticket.id.host, retry, was_forgotten, stranded: lost)
     }
   }
 
@@ -313,13 +322,19 @@ pub fn Frontier.finish_failed(
   claim before too_many_items() { (old self).arrivals == Int.max_value() }
   claim terminates
 
+  host = ticket.id.host
+  is_forgotten = @ledger.has_forgotten_visit(host)
   stranded = @close(ticket, ended, took, pause, :failure) catch reason {
     fail Refused { reason, item }
   }
 
-  host = ticket.id.host
   Attempt { priority, try_number } = @backlogs[host].last_attempt
-  @admit(host, item, priority, tries: try_number)
+  if is_forgotten {
+    @give_up(host, item, priority, try_number, :host_forgotten)
+  } else {
+    @admit(host, item, priority, tries: try_number)
+  }
+
   spec admitted = self
   spec first = @given_up.size
   spec all = stranded
@@ -331,8 +346,8 @@ pub fn Frontier.finish_failed(
     @give_up(host, entry.item, entry.rank.priority(), entry.tries, :host_down)
   }
 
-  prove @has_admitted(old self, host, retry, stranded: all)
-  proof stranded_items_were_waiting(self, old self, host, retry, all)
+  prove @has_admitted(old self, host, retry, was_forgotten, stranded: all)
+  proof stranded_items_were_waiting(self, old self, host, retry, was_forgotten, all)
 }
 
 // Returns whether a host's failures in a row have reached the policy's limit.
@@ -365,7 +380,8 @@ pub fn Frontier.revive(edit self, host: Str) {
 }
 
 // Removes and returns a host's waiting items, best first, and leaves it with no machine, crawl
-// delay or failures. It closes no visit, and shortens no rest or backoff that has begun.
+// delay or failures. It closes no visit, and shortens no rest or backoff that has begun. If an open
+// visit then fails, its item is given up.
 pub fn Frontier.forget(edit self, host: Str) -> List<Forgotten<Item>> {
   spec named = (old self).host_names.position(canonical(host))
 

@@ -210,6 +210,10 @@ pub fn forgotten_visit_is_not_retried(
 
   _ = frontier.forget(host)
   for call in calls {
+    invariant if was_open {
+      frontier.is_open(report.ticket) and frontier.is_forgotten(report.ticket)
+    }
+
     if call is :finish(other) and other.ticket == report.ticket { continue }
     _ = make(edit frontier, call)
   }

@@ -98,29 +98,38 @@ spec fn Frontier.has_released(self, before: Frontier<Item>, visit: Visit<Item>) 
     and @ledger.has_started(before.ledger, visit.ticket.id)
 }
 
-// Whether this item now waits, if it has a try left and its host is up, and has otherwise been
-// given up. If the host is down, its waiting items are `stranded`, and have followed. No other has
-// moved.
+// Whether this item now waits, if it isn't forgotten, has a try left and its host is up, and has
+// otherwise been given up. If the host is down, its waiting items are `stranded`, and have
+// followed. No other has moved.
 spec fn Frontier.has_admitted(
   self,
   before: Frontier<Item>,
   id: Size,
   entry: Entry<Item>,
+  is_forgotten: Bool,
   stranded: [Entry<Item>],
 ) -> Bool {
   if not @has_backlogs_of(before, apart_from: id) { return false }
   is_down = @ledger.host(id).is_down(@ledger.policy)
   is_out_of_tries = entry.tries >= @ledger.policy.max_tries
-  if not is_down and not is_out_of_tries {
+  if not is_forgotten and not is_down and not is_out_of_tries {
     return is_permutation(@backlog(id), before.backlog(id) + [entry])
       and identical(@given_up, before.given_up)
       and @arrivals == before.arrivals + 1
   }
 
+  reason: GiveUpReason = if is_forgotten {
+    :host_forgotten
+  } else if is_out_of_tries {
+    :out_of_tries
+  } else {
+    :host_down
+  }
+
   first = before.given_up.size
   @given_up.size == first + 1 + stranded.size
     and identical(@given_up[..first], before.given_up)
-    and @has_given_up(first, id, entry, if is_out_of_tries { :out_of_tries } else { :host_down })
+    and @has_given_up(first, id, entry, reason)
     and (every at, other in stranded { @has_given_up(first + 1 + at, id, other, :host_down) })
     and is_permutation(stranded, if is_down { before.backlog(id) } else { [] })
     and is_best_first(stranded)
@@ -190,6 +199,10 @@ internal spec fn Frontier.is_open(self, ticket: Ticket) -> Bool {
 // Whether this ticket's visit is open, and is to this host.
 internal spec fn Frontier.is_visiting(self, host: Str, ticket: Ticket) -> Bool {
   @is_open(ticket) and @host_names.position(canonical(host)) == ticket.id.host
+}
+
+internal spec fn Frontier.is_forgotten(self, ticket: Ticket) -> Bool {
+  @ledger.host(ticket.id.host).has_forgotten_visit()
 }
 
 // Whether a ticket's number has been given out, and isn't that of its host's open visit.
@@ -346,9 +359,10 @@ proof fn stranded_items_were_waiting<Item: Owned>(
   before: Frontier<Item>,
   id: Size,
   entry: Entry<Item>,
+  is_forgotten: Bool,
   stranded: [Entry<Item>],
 ) {
-  require after.has_admitted(before, id, entry, stranded)
+  require after.has_admitted(before, id, entry, is_forgotten, stranded)
 
   claim after.has_lost_only_waiting(before, id, apart_from: entry.item)
 }

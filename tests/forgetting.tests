@@ -139,17 +139,32 @@ test "a forgotten host's last visit counts against its old machine, and one that
   expect frontier.next(at(0s)) == :wait_until(at(7s))
 }
 
-test "a visit that fails after its host is forgotten is a first failure, and its item waits again" {
-  var frontier = frontier_of(["x"], Policy { down_after: 2 })
+test "a visit that fails after its host is forgotten gives its item up, even on its last try" {
+  var frontier = frontier_of(["x"], Policy { max_tries: each(2, 3), down_after: 2 })
   fail_visit(edit frontier, 0s, "x", 1)
   visit = expect_visit(edit frontier, 30s, "x", 2)
   expect frontier.forget("a").is_empty()
   frontier.finish_failed(visit.ticket, visit.item, at(30s), took: 0s)
   expect not frontier.is_down("a")
-  expect frontier.next(at(30s)) == :wait_until(at(60s))
-
-  expect frontier.forget("a") == [forgotten("x", tries: 2)]
   expect frontier.next(at(30s)) is :done
+  expect frontier.forget("a").is_empty()
+  expect frontier.collect_given_up() == [given_up("x", 2, :host_forgotten)]
+
+  frontier.add("a", "y")
+  expect frontier.next(at(30s)) == :wait_until(at(60s))
+}
+
+test "a visit that succeeds after its host is forgotten is an ordinary one, and so is the next" {
+  var frontier = frontier_of(["x"])
+  ticket = expect_visit(edit frontier, 0s, "x", 1).ticket
+  _ = frontier.forget("a")
+  frontier.add("a", "z")
+  frontier.finish(ticket, at(0s), took: 0s)
+  expect frontier.next(at(0s)) == :wait_until(at(1s))
+  fail_visit(edit frontier, 1s, "z", 1)
+  expect frontier.next(at(1s)) == :wait_until(at(31s))
+  _ = expect_visit(edit frontier, 31s, "z", 2)
+  expect frontier.collect_given_up().is_empty()
 }
 
 test "a visit that fails after its host is forgotten isn't retried, so it can't crowd a machine" {

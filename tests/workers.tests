@@ -1,7 +1,7 @@
 // Several workers share a frontier, and the servers that they visit look for crowding.
 
 import polite {
-  FinishError, Frontier, GivenUp, MachineLimits, Next, Policy, Refused, Ticket, Visit,
+  FinishError, Frontier, GiveUpReason, GivenUp, MachineLimits, Next, Policy, Refused, Ticket, Visit,
 }
 import sim
 import tasks
@@ -12,12 +12,20 @@ const gap = 10ms
 const first_backoff = 80ms
 const hosts: List<Text> = ["a", "b", "c", "alone"]
 
-shared port Work = Dispatcher { next, finish, finish_failed, collect, resubscribe }
+shared port Work = Dispatcher { next, finish, finish_failed, collect, resubscribe, dropped }
 shared port Web = Servers { arrive, leave, served }
 
-type Dispatcher { frontier: Frontier<Int> }
+type Dispatcher {
+  frontier: Frontier<Int>,
+  forgotten: Set<Text> = Set(),  // The hosts that have been forgotten since their last release.
+  dropped_pages: List<(Text, Int)> = [],  // Those that failed on such a host.
+}
 
-fn Dispatcher.next(edit self) -> Next<Int> { @frontier.next(Clock.monotonic()) }
+fn Dispatcher.next(edit self) -> Next<Int> {
+  answer = @frontier.next(Clock.monotonic())
+  if answer is :visit(visit) { @forgotten.swap_remove(visit.host) }
+  answer
+}
 
 fn Dispatcher.finish(edit self, ticket: Ticket, took: Duration) fails FinishError {
   @frontier.finish(ticket, Clock.monotonic(), took)
@@ -25,13 +33,17 @@ fn Dispatcher.finish(edit self, ticket: Ticket, took: Duration) fails FinishErro
 
 fn Dispatcher.finish_failed(edit self, visit: Visit<Int>, took: Duration) fails Refused<Int> {
   @frontier.finish_failed(visit.ticket, visit.item, Clock.monotonic(), took)
+  if @forgotten.has(visit.host) { @dropped_pages.push((visit.host, visit.item)) }
 }
+
+fn Dispatcher.dropped(self) -> List<(Text, Int)> { @dropped_pages }
 
 fn Dispatcher.collect(edit self) -> List<GivenUp<Int>> { @frontier.collect_given_up() }
 
 // Forgets a host, and at once gives it its machine and its waiting pages again.
 fn Dispatcher.resubscribe(edit self, host: Str) {
   forgotten = @frontier.forget(host)
+  @forgotten.add(host)
   if host != "alone" { @frontier.set_machine(host, "shared") }
   for page in forgotten { @frontier.add(host, page.item) }
 }
@@ -153,6 +165,9 @@ test "forgetting hosts while workers run crowds no server, and loses or repeats 
       if task == 0 { keep_resubscribing() } else { work() }
     }))
 
-    expect Web.served().sorted() == expected.sorted()
+    dropped = Work.dropped()
+    expect (Web.served() + dropped).sorted() == expected.sorted()
+    expect Work.collect().map(lost => ((lost.host, lost.item), lost.reason))
+      == dropped.map(page => (page, GiveUpReason.host_forgotten))
   }
 }
