@@ -187,6 +187,37 @@ test "a visit that fails after its host is forgotten isn't retried, so it can't 
   expect "{lost[0].reason}" == "host forgotten"
 }
 
+test "a visit from before forgetting doesn't take the fresh host down" {
+  var frontier = frontier_of(["x"], Policy { down_after: 1 })
+  x = expect_visit(edit frontier, 0s, "x", 1)
+  _ = frontier.forget("a")
+  frontier.add("a", "z")
+  frontier.finish_failed(x.ticket, x.item, at(0s), took: 0s)
+  expect not frontier.is_down("a")
+  expect frontier.next(at(0s)) == :wait_until(at(30s))
+
+  pass_visit(edit frontier, 30s, "z", 1)
+  expect frontier.next(at(30s)) is :done
+  expect frontier.collect_given_up() == [given_up("x", 1, :host_forgotten)]
+}
+
+test "a visit from before forgetting earns its rest, but doesn't lengthen a later backoff" {
+  var frontier = Frontier<Text>.new()
+  frontier.add("a", "x", 7)
+  fail_visit(edit frontier, 0s, "x", 1)
+  fail_visit(edit frontier, 30s, "x", 2)
+  x = expect_visit(edit frontier, 90s, "x", 3)
+  _ = frontier.forget("A.")
+  frontier.add("a", "z")
+  frontier.finish_failed(x.ticket, x.item, at(90s), took: 0s, pause: 100s)
+  expect frontier.next(at(90s)) == :wait_until(at(190s))
+
+  fail_visit(edit frontier, 190s, "z", 1)
+  expect frontier.next(at(190s)) == :wait_until(at(220s))
+  _ = expect_visit(edit frontier, 220s, "z", 2)
+  expect frontier.collect_given_up() == [given_up("x", 3, :host_forgotten, priority: 7)]
+}
+
 unique type Job { number: Int }
 
 test "items that can't be copied are returned too, whatever their priority" {
