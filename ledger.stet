@@ -75,6 +75,10 @@ pub type Ledger {
         host.failures <= visit.serial and not host.is_down(@policy)
       }
   }
+  // Nothing counts against a forgotten host while a visit from before is open.
+  claim every host in @hosts {
+    if host.has_forgotten_visit() { host.failures == 0 }
+  }
   // An open visit counts against its host's machine, and against none twice.
   claim every host in @hosts {
     if host.activity is :visiting(visit) {

@@ -197,8 +197,9 @@ pub fn gone_item_stays_gone(
 }
 
 // Nor does an item come back that was being visited when its host was forgotten. Whatever happens
-// before that visit is reported, the report makes nothing wait.
-pub fn forgotten_visit_is_not_retried(
+// before that visit is reported, the report leaves every waiting item as it is and adds none, and
+// the host is up, with no failures in a row.
+pub fn forgotten_visit_leaves_a_fresh_host(
   edit frontier: Frontier<Int>,
   host: Str,
   calls: [Call],
@@ -220,7 +221,7 @@ pub fn forgotten_visit_is_not_retried(
 
   spec before = frontier
   _ = finish(edit frontier, report)
-  proof_only(frontier.has_backlogs_of(before, apart_from: none))
+  proof_only(frontier.has_backlogs_of(before, apart_from: none) and frontier.is_blameless(host))
 }
 
 // The rest say that what's done to other hosts and machines never changes when a host is ready.

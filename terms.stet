@@ -205,6 +205,12 @@ internal spec fn Frontier.is_forgotten(self, ticket: Ticket) -> Bool {
   @ledger.host(ticket.id.host).has_forgotten_visit()
 }
 
+// Whether this host is up, and has no failures in a row.
+internal spec fn Frontier.is_blameless(self, host: Str) -> Bool {
+  id = @host_names.position(canonical(host)) else return true
+  @ledger.host(id).failures == 0 and not @ledger.host(id).is_down(@ledger.policy)
+}
+
 // Whether a ticket's number has been given out, and isn't that of its host's open visit.
 internal spec fn Frontier.is_spent(self, ticket: Ticket) -> Bool {
   ticket.id.serial < @ledger.next_serial

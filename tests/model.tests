@@ -124,12 +124,12 @@ fn Model.give_up(edit self, lost: Waiting, reason: GiveUpReason) {
 fn Model.note_failure(edit self, visit: PastVisit) {
   host = visit.host
   failed = Waiting { host, item: visit.item, priority: visit.priority }
+  if visit.is_forgotten { return @give_up(failed, :host_forgotten) }
+
   @failures[host] += 1
   if @rules.down_after is some(limit) and @failures[host] == limit { @down.add(host) }
 
-  if visit.is_forgotten {
-    @give_up(failed, :host_forgotten)
-  } else if @tries(failed.item) == @rules.max_tries {
+  if @tries(failed.item) == @rules.max_tries {
     @give_up(failed, :out_of_tries)
   } else if @down.has(host) {
     @give_up(failed, :host_down)
@@ -229,7 +229,13 @@ fn Model.check_finish(edit self, edit frontier: Frontier<Int>, index: Int, repor
     var rest = @rules.rest(report)
     if report.is_failure {
       @note_failure(visit)
-      rest = max(rest, @rules.backoff(@failures[visit.host]))
+      backoff = if visit.is_forgotten {
+        @rules.first_backoff
+      } else {
+        @rules.backoff(@failures[visit.host])
+      }
+
+      rest = max(rest, backoff)
     } else {
       @failures[visit.host] = 0
       @gone.push(visit.item)
