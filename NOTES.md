@@ -16,7 +16,7 @@
 10. A host's failures never cost another host an item or a try, or delay it more than ordinary reports of the same visits would.
 11. Forgetting a host returns each of its waiting items exactly once, and none of them is released or given up afterwards.
 12. Forgetting a host never changes another host's items, tries, failures or settings, or any machine's limits.
-13. Once I forget a host, no item that I added for it before is released again.
+13. Once I forget a host, no item that I added for it before is released again, and no earlier visit's failure counts against it.
 
 ## Other rules
 - A machine's limits are the most visits that may be open at once, and a gap that follows each start and each end of a visit.
@@ -39,7 +39,7 @@
 - A report of a failure that's refused returns the item with the reason, so that one that can't be copied isn't lost.
 - The queue takes my word for the item that I hand back after a failure, since an item needn't be copyable or comparable. Whatever is handed back takes the released item's place, with its host, priority and tries.
 - Only a success, a revival or forgetting the host ends a run of failures. Time doesn't, and nor does having no items.
-- If a host is revived during a visit and that visit fails, it's the first failure in a row.
+- If a host is revived during a visit and that visit fails, it's the first failure in a row, unless the host was also forgotten during that visit.
 - Given-up items are kept until they're collected, however many there are. Each names its host as a visit does.
 - A forgotten host leaves its machine as one that moves does: its open visit holds its place there, and the machine keeps its gap. Its last visit still counts against a machine that it's put on later.
 - Forgetting a host drops its crawl delay at once, even during a rest, as setting it to zero would.

@@ -75,7 +75,7 @@ Given-up items don't count as waiting, so `:done` can come before they're collec
 
 **Forgetting a host drops its machine and its crawl delay at once.** Its later visits obey neither until you set them again. They do still wait for a rest, a requested pause or a backoff that has begun. Forgotten items aren't given up, and those that already were stay until they're collected.
 
-A visit that's open when you forget its host stays open, and keeps its place on its machine until you report it. If it fails, its item is given up as `:host_forgotten`, even on its last try.
+A visit that's open when you forget its host stays open, and keeps its place on its machine until you report it. If it fails, its item is given up as `:host_forgotten`, even on its last try. That failure isn't one of the host's failures in a row, but the host still rests for its ordinary rest or the first backoff, whichever is longer.
 
 A refusal holds your type of item, so a function that reports failures to frontiers of two types has to catch one of them.
 

@@ -40,6 +40,16 @@ pub data Host {
   failures: Int = 0,  // How many visits in a row have failed.
 }
 
+// Counts how a visit ended, and returns the backoff that it has earned.
+fn Host.note_outcome(edit self, outcome: Outcome, is_forgotten: Bool, policy: Policy) -> Duration {
+  // A visit from before the host was forgotten isn't held against it, but the server still gets
+  // time to recover.
+  if outcome is :failure and is_forgotten { return policy.first_backoff }
+
+  @failures = if outcome is :failure { @failures + 1 } else { 0 }
+  policy.backoff_after(@failures)
+}
+
 pub data Machine {
   limits: MachineLimits?,
   open_visits: Int = 0,
@@ -443,10 +453,18 @@ pub fn Ledger.finish(
       and @hosts[visit_id.host].activity is :resting(rest)
       and rest.from == max(ended, visit.started + took)
       and @hosts[visit_id.host].failures
-        == (if outcome is :failure { old @hosts[visit_id.host].failures + 1 } else { 0 })
+        == (if outcome is :success or visit.is_forgotten {
+          0
+        } else {
+          old @hosts[visit_id.host].failures + 1
+        })
       and rest.length == max(
         @policy.rest_after(took, pause),
-        @policy.backoff_after(@hosts[visit_id.host].failures),
+        if outcome is :success {
+          0s
+        } else {
+          @policy.backoff_after(max(@hosts[visit_id.host].failures, 1))
+        },
       )
       and @has_used(old self, result, rest.from)
       and @has_freed(old self, result)
@@ -460,9 +478,9 @@ pub fn Ledger.finish(
   // A caller who passes a reading of the clock from before the visit mustn't shorten the rest.
   end = max(ended, visit.started + took)
   edit host = @hosts[visit_id.host]
-  host.failures = if outcome is :failure { host.failures + 1 } else { 0 }
-  length = max(@policy.rest_after(took, pause), @policy.backoff_after(host.failures))
-  host.activity = :resting(Rest { from: end, length })
+  backoff = host.note_outcome(outcome, visit.is_forgotten, @policy)
+  host.activity =
+    :resting(Rest { from: end, length: max(@policy.rest_after(took, pause), backoff) })
   @open_visits -= 1
   for at, machine in visit.machines {
     invariant every id, before in old @machines {

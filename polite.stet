@@ -298,11 +298,17 @@ pub fn Frontier.finish_failed(
 
   claim if succeeds and (old @ledger).host(ticket.id.host).activity is :visiting(visit) {
     failures = @ledger.hosts[ticket.id.host].failures
+    backoff = if was_forgotten {
+      @ledger.policy.first_backoff
+    } else {
+      @ledger.policy.backoff_after(failures)
+    }
+
     @ledger.hosts[ticket.id.host].activity is :resting(rest)
       and rest.from == max(ended, visit.started + took)
-      and rest.length
-        == max(@ledger.policy.rest_after(took, pause), @ledger.policy.backoff_after(failures))
-      and failures == (old @ledger).host(ticket.id.host).failures + 1
+      and rest.length == max(@ledger.policy.rest_after(took, pause), backoff)
+      and failures
+        == (if was_forgotten { 0 } else { (old @ledger).host(ticket.id.host).failures + 1 })
       and @ledger.has_changed_only(old @ledger, ticket.id.host, visit.machines)
       and @ledger.has_used(old @ledger, visit.machines, rest.from)
       and @ledger.has_freed(old @ledger, visit.machines)
@@ -381,7 +387,7 @@ pub fn Frontier.revive(edit self, host: Str) {
 
 // Removes and returns a host's waiting items, best first, and leaves it with no machine, crawl
 // delay or failures. It closes no visit, and shortens no rest or backoff that has begun. If an open
-// visit then fails, its item is given up.
+// visit then fails, its item is given up, and the failure isn't counted.
 pub fn Frontier.forget(edit self, host: Str) -> List<Forgotten<Item>> {
   spec named = (old self).host_names.position(canonical(host))
 
