@@ -152,6 +152,19 @@ pub fn down_host_is_left_alone(edit frontier: Frontier<Int>, host: Str, call: Ca
   make(edit frontier, call)
 }
 
+// No call gives up an untried item, unless it adds that item for a host that's down, or takes the
+// item's host down by reporting a first try.
+pub fn untried_item_is_spared(edit frontier: Frontier<Int>, call: Call) {
+  claim every lost in frontier.given_up_since(old frontier) {
+    lost.tries > 0
+      or (call is :add(host, item, _) and item == lost.item and (old frontier).is_down(host))
+      or (call is :finish(report)
+        and frontier.went_down_on_first_try(old frontier, lost.host, report.ticket))
+  }
+
+  _ = make(edit frontier, call)
+}
+
 // Other hosts can't tell whether a visit was reported as a failure or as a success.
 pub fn failure_costs_no_other_host(
   frontier: Frontier<Int>,

@@ -14,10 +14,11 @@ spec fn Frontier.has_sound_backlogs(self) -> Bool {
     and every backlog in @backlogs { is_heap(backlog.entries.items(), goes_before) }
 }
 
-// Whether each waiting item has a try left, and a host that's up.
+// Whether each waiting item has a try left and a host that's up, and each open visit is a try.
 spec fn Frontier.has_only_live_items(self) -> Bool {
   every host, backlog in @backlogs {
     0 <= backlog.last_attempt.try_number <= @ledger.policy.max_tries
+      and (backlog.last_attempt.try_number > 0 or @ledger.host(host).activity is not :visiting(_))
       and (backlog.entries.size == 0 or not @ledger.host(host).is_down(@ledger.policy))
       and every entry in backlog.entries.items() { 0 <= entry.tries < @ledger.policy.max_tries }
   }
@@ -297,6 +298,23 @@ internal spec fn Frontier.has_waiting(self, host: Str, item: Item) -> Bool {
 // Whether this host's item has been given up, and not yet collected.
 internal spec fn Frontier.has_lost(self, host: Str, item: Item) -> Bool {
   any lost in @given_up { lost.host == canonical(host) and identical(lost.item, item) }
+}
+
+internal spec fn Frontier.given_up_since(self, before: Frontier<Item>) -> [GivenUp<Item>] {
+  @given_up[min(before.given_up.size, @given_up.size)..]
+}
+
+// Whether this ticket's visit was an item's first try on this host, which is now down.
+internal spec fn Frontier.went_down_on_first_try(
+  self,
+  before: Frontier<Item>,
+  host: Str,
+  ticket: Ticket,
+) -> Bool {
+  before.is_open(ticket)
+    and ticket.host_name == host
+    and before.last_attempt(ticket.id.host).try_number == 1
+    and @ledger.host(ticket.id.host).is_down(@ledger.policy)
 }
 
 // Whether this host, if it was known before, has the same items, tries, failures and settings.

@@ -127,7 +127,11 @@ fn Model.note_failure(edit self, visit: PastVisit) {
   if visit.is_forgotten { return @give_up(failed, :host_forgotten) }
 
   @failures[host] += 1
-  if @rules.down_after is some(limit) and @failures[host] == limit { @down.add(host) }
+  is_spared =
+    @tries(failed.item) > 1 and @waiting.any(each => each.host == host and @tries(each.item) == 0)
+  if @rules.down_after is some(limit) and @failures[host] >= limit and not is_spared {
+    @down.add(host)
+  }
 
   if @tries(failed.item) == @rules.max_tries {
     @give_up(failed, :out_of_tries)
