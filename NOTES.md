@@ -17,6 +17,7 @@
 11. Forgetting a host returns each of its waiting items exactly once, and none of them is released or given up afterwards.
 12. Forgetting a host never changes another host's items, tries, failures or settings, or any machine's limits.
 13. Once I forget a host, no item that I added for it before is released again, and no earlier visit's failure counts against it.
+14. An untried item is given up only if its host went down on an item's first try, or was already down when I added it.
 
 ## Other rules
 - A machine's limits are the most visits that may be open at once, and a gap that follows each start and each end of a visit.

@@ -69,6 +69,7 @@ This prints the shop and the news site at once, and the blog a second later, sin
 **Finish every visit, even one that fails,** or its host stays closed. After `finish_failed`:
 - The host rests for its ordinary rest or its backoff, whichever is longer. Its machine just keeps its usual gap. A success sets the host's failures in a row back to zero.
 - The item waits again with its priority, behind its equals, or is given up as `:out_of_tries`. A visit's `try_number` counts from 1.
+- The host goes down if its failures in a row are now at or above `down_after`. But a failed retry doesn't take it down if it has an untried item waiting when you report it. That failure still counts, and lengthens the backoff.
 - If the host is now down, the item is given up as `:host_down`, unless it's out of tries. The host's waiting items follow, best first, and so does any that's added before it's revived.
 
 Given-up items don't count as waiting, so `:done` can come before they're collected.
@@ -91,7 +92,7 @@ Give a ticket to the frontier that it came from. Another one refuses it, unless 
 | `first_backoff` | 30s | The backoff after a host's first failure in a row. Each further one doubles it. |
 | `max_backoff` | 1h | The longest backoff. `max_rest` doesn't limit one. |
 | `max_tries` | 3 | How many tries each item gets. |
-| `down_after` | 5 | A host is down after this many failures in a row, or never if it's `none`. |
+| `down_after` | 5 | How many failures in a row take a host down, as described above. With `none`, no host goes down. |
 
 Pass a bare host name, with no scheme or port, and in Punycode if it isn't ASCII. Case and final dots are ignored, in a machine's name too. Nothing else is, so write each IPv6 address in one way. NOTES.md has the finer rules.
 

@@ -9,7 +9,9 @@ pub const unknown_machine = 0
 // Tells a visit from the ledger's others. Another ledger may give out the same id.
 pub data VisitId { host: Size, serial: Int, started: MonotonicTime }
 
-pub type Outcome = success | failure
+// An excused failure counts as any other does, but doesn't take its host down.
+pub type Outcome = success | failure | excused_failure
+
 pub type FinishError = not_open | negative_duration
 
 FinishError is Shown {
@@ -38,15 +40,17 @@ pub data Host {
   machine: Size = unknown_machine,
   crawl_delay: Duration = 0s,
   failures: Int = 0,  // How many visits in a row have failed.
+  is_down: Bool = false,
 }
 
 // Counts how a visit ended, and returns the backoff that it has earned.
 fn Host.note_outcome(edit self, outcome: Outcome, is_forgotten: Bool, policy: Policy) -> Duration {
   // A visit from before the host was forgotten isn't held against it, but the server still gets
   // time to recover.
-  if outcome is :failure and is_forgotten { return policy.first_backoff }
+  if outcome is not :success and is_forgotten { return policy.first_backoff }
 
-  @failures = if outcome is :failure { @failures + 1 } else { 0 }
+  @failures = if outcome is :success { 0 } else { @failures + 1 }
+  @is_down = outcome is :failure and policy.is_down_after(@failures)
   policy.backoff_after(@failures)
 }
 
@@ -82,8 +86,11 @@ pub type Ledger {
   claim every host in @hosts {
     0 <= host.failures <= @next_serial
       and if host.activity is :visiting(visit) {
-        host.failures <= visit.serial and not host.is_down(@policy)
+        host.failures <= visit.serial and not host.is_down
       }
+  }
+  claim every host in @hosts {
+    if host.is_down { host.has_reached_limit(@policy) }
   }
   // Nothing counts against a forgotten host while a visit from before is open.
   claim every host in @hosts {
@@ -120,7 +127,7 @@ pub spec fn Host.occupies(self, machine: Int) -> Bool {
   @activity is :visiting(visit) and any each in visit.machines { each == machine }
 }
 
-pub spec fn Host.is_down(self, policy: Policy) -> Bool {
+pub spec fn Host.has_reached_limit(self, policy: Policy) -> Bool {
   limit = policy.down_after else return false
   @failures >= limit
 }
@@ -144,8 +151,13 @@ pub spec fn Ledger.was_used_since(self, machine: Int, time: MonotonicTime) -> Bo
 
 // A host that hasn't been added yet counts as a new one, so adding it changes nothing.
 pub spec fn Ledger.host(self, id: Int) -> Host {
-  @hosts.get(id)
-    else Host { activity: :unvisited, machine: unknown_machine, crawl_delay: 0s, failures: 0 }
+  @hosts.get(id) else Host {
+    activity: :unvisited,
+    machine: unknown_machine,
+    crawl_delay: 0s,
+    failures: 0,
+    is_down: false,
+  }
 }
 
 // The same goes for a machine.
@@ -161,7 +173,8 @@ pub spec fn Ledger.has_machines_of(self, before: Ledger, apart_from: Int?) -> Bo
   every id: Size { apart_from == id or @machine(id) == before.machine(id) }
 }
 
-// Whether all that has changed is this host's activity and failures, and the use of these machines.
+// Whether all that has changed is this host's activity, its failures and whether it's down, and the
+// use of these machines.
 pub spec fn Ledger.has_changed_only(self, before: Ledger, host: Size, machines: [Size]) -> Bool {
   @policy == before.policy
     and @hosts.size == before.hosts.size
@@ -169,7 +182,12 @@ pub spec fn Ledger.has_changed_only(self, before: Ledger, host: Size, machines: 
     and (every id, was in before.hosts {
       @hosts[id]
         == if id == host {
-          Host { ..was, activity: @hosts[id].activity, failures: @hosts[id].failures }
+          Host {
+            ..was,
+            activity: @hosts[id].activity,
+            failures: @hosts[id].failures,
+            is_down: @hosts[id].is_down,
+          }
         } else {
           was
         }
@@ -208,6 +226,7 @@ pub spec fn Ledger.has_started(self, before: Ledger, id: VisitId) -> Bool {
     and visit.machines == [machine]
     and not visit.is_forgotten
     and @host(id.host).failures == before.host(id.host).failures
+    and @host(id.host).is_down == before.host(id.host).is_down
     and @has_changed_only(before, id.host, [machine])
     and @has_used(before, [machine], id.started)
 }
@@ -239,6 +258,7 @@ pub spec fn Ledger.has_forgotten(self, before: Ledger, id: Size) -> Bool {
   host.machine == unknown_machine
     and host.crawl_delay == 0s
     and host.failures == 0
+    and not host.is_down
     and host.has_forgotten_visit() == (before.host(id).activity is :visiting(_))
     and host.last_used() == before.host(id).last_used()
     and (every machine: Size {
@@ -334,14 +354,15 @@ pub fn Ledger.set_crawl_delay(edit self, host: Size, delay: Duration) {
 pub fn Ledger.is_down(self, host: Size) -> Bool {
   require host < @hosts.size
 
-  @policy.is_down_after(@hosts[host].failures)
+  @hosts[host].is_down
 }
 
-// Forgets a host's failures. A backoff that has begun is part of its rest, so that stays.
+// Leaves a host up, with no failures. A backoff that has begun is part of its rest, so that stays.
 pub fn Ledger.revive(edit self, host: Size) {
   require host < @hosts.size
 
   @hosts[host].failures = 0
+  @hosts[host].is_down = false
 }
 
 // Drops a host's machine, crawl delay and failures. Its open visit or its rest stays, since the
@@ -458,6 +479,8 @@ pub fn Ledger.finish(
         } else {
           old @hosts[visit_id.host].failures + 1
         })
+      and @hosts[visit_id.host].is_down
+        == (outcome is :failure and @hosts[visit_id.host].has_reached_limit(@policy))
       and rest.length == max(
         @policy.rest_after(took, pause),
         if outcome is :success {

@@ -14,7 +14,7 @@ pub data Policy {
   first_backoff: Duration = 30s,  // The backoff after a host's first failure in a row.
   max_backoff: Duration = 1h,  // Each further failure doubles the backoff, up to this.
   max_tries: Int = 3,  // For each item.
-  down_after: Int? = 5,  // A host is down after this many failures in a row, or never if it's none.
+  down_after: Int? = 5,  // This many failures in a row can take a host down. None means never.
 }
   where min_rest >= 0s
     and rest_factor >= 0
@@ -54,6 +54,7 @@ pub proof fn backoff_doubles(policy: Policy, failures: Int) {
     == min(policy.backoff_after(failures - 1) * 2, policy.max_backoff)
 }
 
+// Returns whether this many failures in a row are enough to take a host down.
 pub fn Policy.is_down_after(self, failures: Int) -> Bool {
   @down_after is some(limit) and failures >= limit
 }

@@ -79,6 +79,7 @@ type Attempt { priority: Int = 0, try_number: Int = 0 }
 // A host's waiting items, and the one that it released last.
 type Backlog<Item: Owned> {
   entries: Heap<Entry<Item>>,
+  untried: Int = 0,  // How many of the entries have had no try.
   high_water: HighWater,
   last_attempt: Attempt = Attempt {},
 }
@@ -129,10 +130,13 @@ pub type Frontier<Item: Owned> {
   claim every pub method except [next] {
     every id: Size { @last_attempt(id) == (old self).last_attempt(id) }
   }
-  // Only a report, a revival or `forget` changes a host's failures, so they follow it when it
-  // moves.
+  // Only a report, a revival or `forget` changes a host's failures or whether it's down, so those
+  // follow it when it moves.
   claim every pub method except [finish, finish_failed, revive, forget] {
-    every id: Size { @ledger.host(id).failures == (old @ledger).host(id).failures }
+    every id: Size {
+      @ledger.host(id).failures == (old @ledger).host(id).failures
+        and @ledger.host(id).is_down == (old @ledger).host(id).is_down
+    }
   }
   // Only `forget` marks a visit as forgotten, and the mark lasts until that visit is reported.
   claim every pub method except [finish, finish_failed, forget] {
@@ -206,9 +210,7 @@ pub fn Frontier.next(edit self, now: MonotonicTime) -> Next<Item> {
 
   claim @schedule.now == time
   claim if result is :visit(visit) { before.ledger.is_polite(visit.ticket.id.host, time) }
-  claim if result is :visit(visit) {
-    not before.ledger.host(visit.ticket.id.host).is_down(@ledger.policy)
-  }
+  claim if result is :visit(visit) { not before.ledger.host(visit.ticket.id.host).is_down }
 
   claim if result is :visit(visit) { 1 <= visit.try_number <= @ledger.policy.max_tries }
   claim if result is :visit(visit) { before.is_best(visit.ticket.id.host, time) }
@@ -257,6 +259,7 @@ pub fn Frontier.finish(
       and rest.from == max(ended, visit.started + took)
       and rest.length == @ledger.policy.rest_after(took, pause)
       and @ledger.hosts[ticket.id.host].failures == 0
+      and not @ledger.hosts[ticket.id.host].is_down
       and @ledger.has_changed_only(old @ledger, ticket.id.host, visit.machines)
       and @ledger.has_used(old @ledger, visit.machines, rest.from)
       and @ledger.has_freed(old @ledger, visit.machines)
@@ -314,6 +317,13 @@ pub fn Frontier.finish_failed(
       and @ledger.has_freed(old @ledger, visit.machines)
   }
 
+  spec is_spared = attempt.try_number > 1
+    and any entry in (old self).backlog(ticket.id.host) { entry.tries == 0 }
+  claim if succeeds {
+    @ledger.host(ticket.id.host).is_down
+      == (@ledger.host(ticket.id.host).has_reached_limit(@ledger.policy) and not is_spared)
+  }
+
   claim if succeeds {
     any lost: List<Entry<Item>> {
       @has_admitted(old self, ticket.id.host, retry, was_forgotten, stranded: lost)
@@ -330,7 +340,9 @@ pub fn Frontier.finish_failed(
 
   host = ticket.id.host
   is_forgotten = @ledger.has_forgotten_visit(host)
-  stranded = @close(ticket, ended, took, pause, :failure) catch reason {
+  is_excused = @backlogs.get(host) is some(backlog) and backlog.excuses_failure()
+  outcome: Outcome = if is_excused { :excused_failure } else { :failure }
+  stranded = @close(ticket, ended, took, pause, outcome) catch reason {
     fail Refused { reason, item }
   }
 
@@ -356,11 +368,9 @@ pub fn Frontier.finish_failed(
   proof stranded_items_were_waiting(self, old self, host, retry, was_forgotten, all)
 }
 
-// Returns whether a host's failures in a row have reached the policy's limit.
+// Returns whether a failure has taken a host down, and it hasn't been revived or forgotten since.
 pub fn Frontier.is_down(self, host: Str) -> Bool {
-  claim result
-    == (@host_names.position(canonical(host)) is some(id)
-      and @ledger.host(id).is_down(@ledger.policy))
+  claim result == (@host_names.position(canonical(host)) is some(id) and @ledger.host(id).is_down)
   claim never panics
   claim terminates
 
@@ -374,7 +384,7 @@ pub fn Frontier.revive(edit self, host: Str) {
 
   claim not @is_down(host)
   claim if named is some(id) {
-    @ledger.host(id) == Host { ..(old @ledger).host(id), failures: 0 }
+    @ledger.host(id) == Host { ..(old @ledger).host(id), failures: 0, is_down: false }
   }
 
   claim @ledger.has_hosts_of(old @ledger, apart_from: named)
@@ -500,10 +510,7 @@ fn Frontier.admit(edit self, host: Size, take item: Item, priority: Int, tries: 
 
   if @ledger.is_down(host) { return @give_up(host, item, priority, tries, :host_down) }
 
-  @backlogs[host].entries.push(
-    Entry { rank: Rank.of(priority, @arrivals), item, tries },
-    goes_before,
-  )
+  @backlogs[host].push(Entry { rank: Rank.of(priority, @arrivals), item, tries })
   @arrivals = @arrivals.checked_add(1) else too_many_items()
   @size += 1
   update_offer(edit @schedule, @ledger, host, @backlogs[host])
@@ -621,9 +628,19 @@ fn offer<Item: Owned>(ledger: Ledger, host: Size, backlog: Backlog<Item>) -> Off
   Offer { rank: (try backlog.entries.peek()).rank, ready_at: try ledger.host_ready_at(host) }
 }
 
+// Returns whether a failure of the item that was released last should leave its host up. A retry
+// may only show that one page is broken, so an untried item gets its chance first.
+fn Backlog.excuses_failure(self) -> Bool { @last_attempt.try_number > 1 and @untried > 0 }
+
+fn Backlog.push(edit self, take entry: Entry<Item>) {
+  if entry.tries == 0 { @untried += 1 }
+  @entries.push(entry, goes_before)
+}
+
 // Removes the best item.
 fn Backlog.pop(edit self) -> Entry<Item>? {
   best = try @entries.pop(goes_before)
+  if best.tries == 0 { @untried -= 1 }
   if @high_water.note_removal(@entries.size) { @entries.shrink_to_fit() }
   best
 }
@@ -631,6 +648,7 @@ fn Backlog.pop(edit self) -> Entry<Item>? {
 // Removes all of the items, and returns them best first.
 fn Backlog.pop_all(edit self) -> List<Entry<Item>> {
   var all = replace(edit @entries, Heap()).into_list()
+  @untried = 0
   @high_water = HighWater.new()
   all.sort_by(entry => entry.rank)
   all

@@ -10,8 +10,10 @@ spec fn Frontier.has_matching_ids(self) -> Bool {
 }
 
 spec fn Frontier.has_sound_backlogs(self) -> Bool {
-  @size == @backlogs.sum(backlog => backlog.entries.size)
-    and every backlog in @backlogs { is_heap(backlog.entries.items(), goes_before) }
+  @size == @backlogs.sum(backlog => backlog.entries.size) and every backlog in @backlogs {
+    is_heap(backlog.entries.items(), goes_before)
+      and backlog.untried == backlog.entries.items().count(entry => entry.tries == 0)
+  }
 }
 
 // Whether each waiting item has a try left and a host that's up, and each open visit is a try.
@@ -19,7 +21,7 @@ spec fn Frontier.has_only_live_items(self) -> Bool {
   every host, backlog in @backlogs {
     0 <= backlog.last_attempt.try_number <= @ledger.policy.max_tries
       and (backlog.last_attempt.try_number > 0 or @ledger.host(host).activity is not :visiting(_))
-      and (backlog.entries.size == 0 or not @ledger.host(host).is_down(@ledger.policy))
+      and (backlog.entries.size == 0 or not @ledger.host(host).is_down)
       and every entry in backlog.entries.items() { 0 <= entry.tries < @ledger.policy.max_tries }
   }
 }
@@ -111,7 +113,7 @@ spec fn Frontier.has_admitted(
   stranded: [Entry<Item>],
 ) -> Bool {
   if not @has_backlogs_of(before, apart_from: id) { return false }
-  is_down = @ledger.host(id).is_down(@ledger.policy)
+  is_down = @ledger.host(id).is_down
   is_out_of_tries = entry.tries >= @ledger.policy.max_tries
   if not is_forgotten and not is_down and not is_out_of_tries {
     return is_permutation(@backlog(id), before.backlog(id) + [entry])
@@ -209,7 +211,7 @@ internal spec fn Frontier.is_forgotten(self, ticket: Ticket) -> Bool {
 // Whether this host is up, and has no failures in a row.
 internal spec fn Frontier.is_blameless(self, host: Str) -> Bool {
   id = @host_names.position(canonical(host)) else return true
-  @ledger.host(id).failures == 0 and not @ledger.host(id).is_down(@ledger.policy)
+  @ledger.host(id).failures == 0 and not @ledger.host(id).is_down
 }
 
 // Whether a ticket's number has been given out, and isn't that of its host's open visit.
@@ -314,7 +316,7 @@ internal spec fn Frontier.went_down_on_first_try(
   before.is_open(ticket)
     and ticket.host_name == host
     and before.last_attempt(ticket.id.host).try_number == 1
-    and @ledger.host(ticket.id.host).is_down(@ledger.policy)
+    and @ledger.host(ticket.id.host).is_down
 }
 
 // Whether this host, if it was known before, has the same items, tries, failures and settings.
