@@ -17,7 +17,7 @@ fn memory_left() -> Int {
 }
 
 // Makes up to this many visits, each as soon as it's allowed.
-fn visit(edit frontier: Frontier<Int>, edit now: MonotonicTime, count: Int) {
+fn visit<Item: Owned>(edit frontier: Frontier<Item>, edit now: MonotonicTime, count: Int) {
   for _ in 0..count {
     var answer = frontier.next(now)
     if answer is :wait_until(time) {
@@ -39,6 +39,23 @@ test "a host gives back the memory of the items that have left it" {
     visit(edit frontier, edit now, 5000 - left_over)
     expect start - memory_left() <= bytes_per_name + left_over * bytes_per_item
     expect frontier.size == left_over
+  })
+}
+
+data Page { bytes: [u8; 2048] = [0; 2048] }
+
+test "an emptied host keeps only a small record, however many large items it had" {
+  count = each(1..=200)
+  tasks.isolated(limits: counted, () => {
+    var frontier = Frontier<Page>.new(), now = at(0s)
+    start = memory_left()
+    for host in 0..100 {
+      for _ in 0..count { frontier.add("host{host}", Page {}) }
+      visit(edit frontier, edit now, count)
+    }
+
+    expect start - memory_left() <= 100 * bytes_per_name
+    expect frontier.next(now) is :done
   })
 }
 
