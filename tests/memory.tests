@@ -163,3 +163,45 @@ test "after any calls, memory is bounded by the names and the items that are wai
     expect frontier.next(now) is :done
   })
 }
+
+type Few = Int where 0 <= it < 4
+type Change = add(Few, u8) | succeed(u8) | fail_once | forget(Few) | revive(Few)
+
+// Makes the changes, empties the frontier, and returns the bytes that it has gained since each of
+// its hosts was named. Every item is a copy of this one.
+fn bytes_kept<Item: Owned + Plain>(item: Item, policy: Policy, changes: [Change]) -> Int {
+  tasks.isolated(limits: counted, () => {
+    var frontier = Frontier<Item>.new(policy), now = at(0s)
+    for host in 0..4 { frontier.set_crawl_delay("host{host}", 0s) }
+    start = memory_left()
+    for change in changes {
+      match change {
+        :add(host, count) => for _ in 0..count { frontier.add("host{host}", item) }
+        :succeed(count) => visit(edit frontier, edit now, count)
+        :fail_once => {
+          now += policy.max_backoff
+          if frontier.next(now) is :visit(released) {
+            frontier.finish_failed(released.ticket, item, now, took: 0s) catch _ {
+              panic("it's open")
+            }
+          }
+        }
+        :forget(host) => _ = frontier.forget("host{host}")
+        :revive(host) => frontier.revive("host{host}")
+      }
+    }
+
+    visit(edit frontier, edit now, frontier.size)
+    _ = frontier.collect_given_up()
+    gained = start - memory_left()
+    expect frontier.next(now) is :done
+    gained
+  })
+}
+
+test "however hosts are emptied, they keep no room for items" (changes: List<Change>) {
+  policy = Policy { max_tries: 2, down_after: 2 }
+  kept = bytes_kept(Page {}, policy, changes)
+  expect kept == bytes_kept(0, policy, changes)
+  expect kept <= bytes_per_name  // This is the schedule's, which all of the hosts share.
+}
