@@ -18,6 +18,7 @@
 12. Forgetting a host never changes another host's items, tries, failures or settings, or any machine's limits.
 13. Once I forget a host, no item that I added for it before is released again, and no earlier visit's failure counts against it.
 14. An untried item is given up only if its host went down on an item's first try, or was already down when I added it.
+15. A host with no items waiting keeps only a small record, of a size that doesn't depend on its past items.
 
 ## Other rules
 - A machine's limits are the most visits that may be open at once, and a gap that follows each start and each end of a visit.

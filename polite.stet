@@ -641,7 +641,10 @@ fn Backlog.push(edit self, take entry: Entry<Item>) {
 fn Backlog.pop(edit self) -> Entry<Item>? {
   best = try @entries.pop(goes_before)
   if best.tries == 0 { @untried -= 1 }
-  if @high_water.note_removal(@entries.size) { @entries.shrink_to_fit() }
+
+  // A high-water mark lets a small heap keep its room, but items can be of any size, and most hosts
+  // spend most of their time empty.
+  if @high_water.note_removal(@entries.size) or @entries.is_empty() { @entries.shrink_to_fit() }
   best
 }
 
