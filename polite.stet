@@ -364,7 +364,12 @@ pub fn Frontier.finish_failed(
     @give_up(host, entry.item, entry.rank.priority(), entry.tries, :host_down)
   }
 
-  prove @has_admitted(old self, host, retry, was_forgotten, stranded: all)
+  // Taking the cases apart makes this proof several times quicker.
+  prove @has_admitted(old self, host, retry, was_forgotten, stranded: all) by {
+    cases is_forgotten
+    cases @ledger.host(host).is_down
+  }
+
   proof stranded_items_were_waiting(self, old self, host, retry, was_forgotten, all)
 }
 
