@@ -9,6 +9,7 @@ import crawl/polite { Frontier }
 import tasks
 
 // Stands in for your client. It returns whether the visit succeeded, so catch any failure in it.
+// A page that's simply missing, on a host that answered, counts as a success.
 fn fetch(host: Str, path: Str) -> Bool {
   Console.print("{host}{path}")
   true
@@ -73,6 +74,14 @@ This prints the shop and the news site at once, and the blog a second later, sin
 - If the host is now down, the item is given up as `:host_down`, unless it's out of tries. The host's waiting items follow, best first, and so does any that's added before it's revived.
 
 Given-up items don't count as waiting, so `:done` can come before they're collected.
+
+**Report a page that's simply missing with `finish`,** if its host answered. The queue can't know whether the page or the host is at fault, so five broken links in a row still take a host down if you report them as failures.
+
+**An outage of your own network looks like dead hosts.** With the defaults, and no earlier failures:
+- An outage of up to 90 seconds loses nothing. After that an item can run out of tries, since one that's alone on its host is tried at 0, 30 and 90 seconds.
+- An outage of up to 7.5 minutes (450 seconds) takes no host down. After that any host can have failed five times, and have all of its items given up. It stays down when the network is back.
+
+To recover, call `collect_given_up()`, `revive` the host of each item, and then `add` the item again with its priority. Revive first, or it's given up again at once. Leave out those that are `:host_forgotten`. Each item gets all of its tries anew, and each host still finishes its backoff.
 
 **Forgetting a host drops its machine and its crawl delay at once.** Its later visits obey neither until you set them again. They do still wait for a rest, a requested pause or a backoff that has begun. Forgotten items aren't given up, and those that already were stay until they're collected.
 
