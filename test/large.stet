@@ -60,6 +60,39 @@ fn fail_all(edit frontier: Frontier<Int>) -> Int {
   }
 }
 
+// Each retry of one broken link has to know that its host has untried items.
+fn retry_broken_link(shape: Shape) {
+  tries = 500_000
+  var frontier = filled(shape, Policy { max_tries: tries }), now = Clock.monotonic()
+  start = now
+  frontier.add("host0", -1, priority: 1000)
+  for _ in 0..tries {
+    :visit(visit) = frontier.next(now) else panic("the host is up, and has backed off")
+    frontier.finish_failed(visit.ticket, visit.item, now, took: 0s)
+    now += 1h
+  }
+
+  if frontier.size != shape.items {
+    fail Miscounted { added: shape.items, came_out: frontier.size }
+  }
+
+  Console.print("{shape}: kept through {tries} failures, in {Clock.monotonic() - start}")
+}
+
+// Forgets each host during a visit, which then fails.
+fn forget_during_visits(shape: Shape) {
+  var frontier = filled(shape), came_out = 0
+  start = Clock.monotonic()
+  while frontier.next(start) is :visit(visit) {
+    came_out += frontier.forget(visit.host).size
+    frontier.finish_failed(visit.ticket, visit.item, start, took: 0s)
+  }
+
+  came_out += frontier.collect_given_up().size
+  if came_out != shape.items { fail Miscounted { added: shape.items, came_out } }
+  Console.print("{shape}: forgotten during visits in {Clock.monotonic() - start}")
+}
+
 fn main() {
   for (hosts, machines) in [
     (1, 0),
@@ -99,4 +132,7 @@ fn main() {
     if came_out != shape.items { fail Miscounted { added: shape.items, came_out } }
     Console.print("{shape}: forgotten in {Clock.monotonic() - start}")
   }
+
+  retry_broken_link(Shape { items: 1_000_000, hosts: 1, machines: 0 })
+  forget_during_visits(Shape { items: 1_000_000, hosts: 100_000, machines: 0 })
 }
