@@ -41,6 +41,8 @@
 - A report of a failure that's refused returns the item with the reason, so that one that can't be copied isn't lost.
 - The queue takes my word for the item that I hand back after a failure, since an item needn't be copyable or comparable. Whatever is handed back takes the released item's place, with its host, priority and tries.
 - Only a success, a revival or forgetting the host ends a run of failures. Time doesn't, and nor does having no items.
+- A host that an untried item has kept up stays up until a later failure takes it down, though its failures in a row are at or above the limit.
+- An item that I add again, after it was given up or forgotten, is an untried one.
 - If a host is revived during a visit and that visit fails, it's the first failure in a row, unless the host was also forgotten during that visit.
 - Given-up items are kept until they're collected, however many there are. Each names its host as a visit does.
 - A forgotten host leaves its machine as one that moves does: its open visit holds its place there, and the machine keeps its gap. Its last visit still counts against a machine that it's put on later.

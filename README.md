@@ -67,7 +67,7 @@ This prints the shop and the news site at once, and the blog a second later, sin
 | `set_crawl_delay(host, delay)` | Sets a pause that follows every visit to a host. |
 | `size`, `open_visits()` | Count the items that are waiting, and the visits that are open. |
 
-**Finish every visit, even one that fails,** or its host stays closed. After `finish_failed`:
+**Finish every visit, even one that fails,** or its host stays closed. After `finish_failed`, unless you forgot the host during the visit:
 - The host rests for its ordinary rest or its backoff, whichever is longer. Its machine just keeps its usual gap. A success sets the host's failures in a row back to zero.
 - The item waits again with its priority, behind its equals, or is given up as `:out_of_tries`. A visit's `try_number` counts from 1.
 - The host goes down if its failures in a row are now at or above `down_after`. But a failed retry doesn't take it down if it has an untried item waiting when you report it. That failure still counts, and lengthens the backoff.
@@ -128,17 +128,19 @@ The claims are in polite.stet. proved.stet has those that take a caller's side.
 
 **Items**
 - An item waits until it's released, given up or forgotten. Once released, it waits again only if you report that its visit failed. It then keeps its priority, and has used up a try. No item is released more often than `max_tries`.
-- An item is given up just when it fails its last try or its host is down, with the reason and in the order given under Calls. It then stays until it's collected, and is collected once.
+- An item is given up just when it fails its last try, its host is down, or it fails on a visit during which its host was forgotten. It has the reason and the order given under Calls. It then stays until it's collected, and is collected once.
+- An untried item is given up only if a failed first try takes its host down, or you add it for a host that's down.
 
 **Failures**
 - A host isn't visited until its backoff has passed. That's the first backoff, doubled for each further failure in a row, up to the longest.
 - A host's failures in a row change only when you report its visit, revive it or forget it. Reviving it shortens no wait.
-- A host is down just when its failures in a row have reached `down_after`. It then has no item waiting, and gets no visit until it's revived or forgotten.
+- A host goes down just when a failure leaves its failures in a row at or above `down_after`, unless that was a retry and the host had an untried item waiting. It then has no item waiting, and gets no visit until it's revived or forgotten.
 - A failure leaves every machine and every other host as a success would: with the same items, tries and failures, and ready at the same time.
 
 **Forgetting**
-- Forgetting a host returns each of its waiting items once, best first, with its priority and tries. No later call releases one or gives it up, unless you add it again or hand it back. An item that's being visited isn't returned, and may still be retried or given up. Those already given up stay as they are.
-- The host is then up, with no machine, crawl delay or failures in a row. Its open visit, or its rest and backoff, stay as they were.
+- Forgetting a host returns each of its waiting items once, best first, with its priority and tries. No later call releases one or gives it up, unless you add it again or hand it back. Those already given up stay as they are.
+- An item that's being visited isn't returned, and never waits again, whatever calls come before its report. If it fails, it's given up, and the host rests for its ordinary rest or the first backoff, whichever is longer. The host is still up, with no failures in a row, and keeps the items that you've added since.
+- Forgetting leaves the host up, with no machine, crawl delay or failures in a row. Its open visit, or its rest and backoff, stay as they were.
 - No machine changes, and no other host does: each has the same items, tries, failures and settings, and is ready at the same time.
 - Forgetting a host that was never named returns nothing and changes nothing.
 
@@ -150,7 +152,7 @@ The claims are in polite.stet. proved.stet has those that take a caller's side.
 
 ## Where the proofs stop
 - They're about one frontier. Two frontiers can each have a visit open to the same host, and can then give equal tickets, as described under Calls. Either of those closes either visit.
-- They go by a host's current machine and crawl delay. A forgotten host has neither, so it can be visited while its old machine is full, or before its old delay has passed.
+- They go by a host's current machine and crawl delay. A forgotten host has neither, so an item that you add for it later can be visited while its old machine is full, or before its old delay has passed.
 - They take your word for the time, and for a visit having ended. No call undoes a time, a `took` or a pause that's far too large. A wait that would run past `MonotonicTime.distant_future()` ends there, so once `next` has been given that time, nothing waits at all.
 - They take your word for the item that you hand back. Whatever it is takes the released item's place, with its host, priority and tries.
 - They're checked for a frontier of Int. The code never looks inside an item, and other types are only tested.
@@ -162,7 +164,8 @@ A policy or a machine's limits with a value out of range panics where you make i
 ## What's only tested
 - The defaults in the tables above, and the timing of the example.
 - Several workers that share a frontier.
-- That memory is given back.
+- How long an outage the defaults survive.
+- That memory is given back, and that an emptied host keeps only its small record.
 - That a million items go through. The times above were measured, and no test or claim bounds them.
 
 The proved rules are also compared with a plain model, under generated policies, spellings, failures, forgotten hosts and mistaken reports.
