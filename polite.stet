@@ -341,6 +341,7 @@ pub fn Frontier.finish_failed(
   host = ticket.id.host
   is_forgotten = @ledger.has_forgotten_visit(host)
   is_excused = @backlogs.get(host) is some(backlog) and backlog.excuses_failure()
+  prove is_excused == is_spared
   outcome: Outcome = if is_excused { :excused_failure } else { :failure }
   stranded = @close(ticket, ended, took, pause, outcome) catch reason {
     fail Refused { reason, item }
@@ -353,23 +354,9 @@ pub fn Frontier.finish_failed(
     @admit(host, item, priority, tries: try_number)
   }
 
-  spec admitted = self
-  spec first = @given_up.size
   spec all = stranded
-  for at, entry in take stranded {
-    invariant identical(self, Frontier { ..admitted, given_up: @given_up })
-    invariant @given_up.size == first + at and identical(@given_up[..first], admitted.given_up)
-    invariant every done in 0..at { @has_given_up(first + done, host, all[done], :host_down) }
-
-    @give_up(host, entry.item, entry.rank.priority(), entry.tries, :host_down)
-  }
-
-  // Taking the cases apart makes this proof several times quicker.
-  prove @has_admitted(old self, host, retry, was_forgotten, stranded: all) by {
-    cases is_forgotten
-    cases @ledger.host(host).is_down
-  }
-
+  @give_up_stranded(host, stranded)
+  prove @has_admitted(old self, host, retry, was_forgotten, stranded: all)
   proof stranded_items_were_waiting(self, old self, host, retry, was_forgotten, all)
 }
 
@@ -532,6 +519,26 @@ fn Frontier.give_up(
   require host < @host_names.size
 
   @given_up.push(GivenUp { host: @host_names.key_at(host), item, priority, tries, reason })
+}
+
+// Gives up the items that were waiting when their host went down, in order.
+fn Frontier.give_up_stranded(edit self, host: Size, take stranded: List<Entry<Item>>) {
+  require host < @host_names.size
+
+  spec first = old @given_up.size
+  spec all = old stranded
+
+  claim identical(self, Frontier { ..old self, given_up: @given_up })
+  claim @given_up.size == first + all.size and identical(@given_up[..first], old @given_up)
+  claim every at, entry in all { @has_given_up(first + at, host, entry, :host_down) }
+
+  for at, entry in take stranded {
+    invariant identical(self, Frontier { ..old self, given_up: @given_up })
+    invariant @given_up.size == first + at and identical(@given_up[..first], old @given_up)
+    invariant every done in 0..at { @has_given_up(first + done, host, all[done], :host_down) }
+
+    @give_up(host, entry.item, entry.rank.priority(), entry.tries, :host_down)
+  }
 }
 
 fn Frontier.release(edit self, host: Size) -> Visit<Item> {
