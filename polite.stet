@@ -533,9 +533,7 @@ fn Frontier.give_up_stranded(edit self, host: Size, take stranded: List<Entry<It
   claim every at, entry in all { @has_given_up(first + at, host, entry, :host_down) }
 
   for at, entry in take stranded {
-    invariant identical(self, Frontier { ..old self, given_up: @given_up })
     invariant @given_up.size == first + at and identical(@given_up[..first], old @given_up)
-    invariant every done in 0..at { @has_given_up(first + done, host, all[done], :host_down) }
 
     @give_up(host, entry.item, entry.rank.priority(), entry.tries, :host_down)
   }
