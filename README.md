@@ -107,7 +107,7 @@ Pass a bare host name, with no scheme or port, and in Punycode if it isn't ASCII
 
 Adding, releasing and finishing an item take logarithmic time on average, which came to 1 to 7 µs in all with a million items on up to 100,000 hosts. One call can take longer: `next` took a quarter of a second when a million rests had ended at once. If a host moves during a visit, `set_machine`, `forget` and `finish` go through every machine that it has been on since the visit began. A failure costs about what a report and an add do, and one that takes its host down also sorts that host's items, which took 0.2 s for a million. Forgetting a host sorts its items too, and took 0.15 s for a million.
 
-Each host and machine keeps a record of a few hundred bytes for as long as the frontier lives, even if it's forgotten. A host with nothing waiting keeps just that, however many items it had and however large they were. The rest of its memory follows the items that are waiting or given up, and is given back as they're released, collected or forgotten. So a program that runs for long should collect as it goes.
+Each host and machine keeps a record of a few hundred bytes for as long as the frontier lives, even if it's forgotten. A host with nothing waiting keeps just that, however many items it had and however large they were. The rest of a frontier's memory follows the items that are waiting or given up, and is given back as they're released, collected or forgotten. So a program that runs for long should collect as it goes.
 
 ## What's proved
 The claims are in polite.stet. proved.stet has those that take a caller's side.
