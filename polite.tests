@@ -1,11 +1,6 @@
-import ./helpers { at }
+import ./helpers { Job, at, expect_visit, frontier_with_hosts }
 
-// Expects a visit at this time, for this item.
-fn expect_visit(edit frontier: Frontier<Text>, elapsed: Duration, item: Str) -> Ticket {
-  :visit(visit) = frontier.next(at(elapsed)) else panic("expected a visit for {item}")
-  expect visit.item == item
-  visit.ticket
-}
+const three_second_gap = Policy { machine_limits: MachineLimits { gap: 3s } }
 
 test "items come out by priority, and then in the order added" {
   var frontier = Frontier<Text>.new()
@@ -23,13 +18,13 @@ test "a host has one visit at a time, and rests from the end of each" {
   expect frontier.next(at(0s)) is :done
   frontier.add("a", "one")
   frontier.add("a", "two")
-  first = expect_visit(edit frontier, 0s, "one")
+  first = expect_visit(edit frontier, 0s, "one").ticket
   expect frontier.next(at(1h)) is :busy
   expect frontier.size == 1 and frontier.open_visits() == 1
 
   frontier.finish(first, at(1h), 2s)
   expect frontier.next(at(1h + 20s - 1us)) == :wait_until(at(1h + 20s))
-  second = expect_visit(edit frontier, 1h + 20s, "two")
+  second = expect_visit(edit frontier, 1h + 20s, "two").ticket
   expect frontier.next(at(2h)) is :busy
 
   frontier.finish(second, at(2h), 2s)
@@ -39,7 +34,7 @@ test "a host has one visit at a time, and rests from the end of each" {
 test "a paused host doesn't block a ready one, and keeps its pause while it has no items" {
   var frontier = Frontier<Text>.new()
   frontier.add("a", "refused")
-  frontier.finish(expect_visit(edit frontier, 0s, "refused"), at(1s), 10ms, pause: 5m)
+  frontier.finish(expect_visit(edit frontier, 0s, "refused").ticket, at(1s), 10ms, pause: 5m)
   expect frontier.next(at(1s)) is :done
 
   frontier.add("a", "urgent", 9)
@@ -75,28 +70,21 @@ test "a stale time counts as the latest one" {
   expect frontier.next(at(1m)) is :done
   frontier.add("a", "one")
   frontier.add("a", "two")
-  frontier.finish(expect_visit(edit frontier, 0s, "one"), at(0s), 0s)
+  frontier.finish(expect_visit(edit frontier, 0s, "one").ticket, at(0s), 0s)
   expect frontier.next(at(0s)) == :wait_until(at(1m + 1s))
 }
 
 test "a ticket for a host that this frontier has never seen is refused" {
   var frontier = Frontier<Text>.new(), other = Frontier<Text>.new()
   other.add("a", "one")
-  expect frontier.finish(expect_visit(edit other, 0s, "one"), at(0s), 0s) fails :not_open
-}
-
-// Each host has one item, which is its own name.
-fn frontier_of(hosts: [Str]) -> Frontier<Text> {
-  var frontier = Frontier<Text>.new(Policy { machine_limits: MachineLimits { gap: 3s } })
-  for host in hosts { frontier.add(host, host) }
-  frontier
+  expect frontier.finish(expect_visit(edit other, 0s, "one").ticket, at(0s), 0s) fails :not_open
 }
 
 test "another frontier's ticket for a different host or time doesn't close a visit" {
   (host, started) = each(("b", 0s), ("a", 1us), ("b", 1us))
-  var frontier = frontier_of(["a", "a"]), other = frontier_of([host])
-  real = expect_visit(edit frontier, 0s, "a")
-  foreign = expect_visit(edit other, started, host)
+  var frontier = frontier_with_hosts(["a", "a"]), other = frontier_with_hosts([host])
+  real = expect_visit(edit frontier, 0s, "a").ticket
+  foreign = expect_visit(edit other, started, host).ticket
   expect frontier.finish(foreign, at(1s), 0s) fails :not_open
   expect frontier.next(at(1h)) is :busy
   expect frontier.finish(real, at(1h), 0s) succeeds
@@ -105,23 +93,23 @@ test "another frontier's ticket for a different host or time doesn't close a vis
 
 // This is the limit that README.md gives.
 test "frontiers that release the same host at the same time and turn give the same ticket" {
-  var frontier = frontier_of(["a"]), twin = frontier_of(["a"])
-  expect expect_visit(edit frontier, 0s, "a") == expect_visit(edit twin, 0s, "a")
+  var frontier = frontier_with_hosts(["a"]), twin = frontier_with_hosts(["a"])
+  expect expect_visit(edit frontier, 0s, "a").ticket == expect_visit(edit twin, 0s, "a").ticket
 }
 
 test "a used ticket can't close a later visit that began at the same time" {
   var frontier = Frontier<Text>.new(Policy { min_rest: 0s })
   for item in ["one", "two"] { frontier.add("a", item) }
-  used = expect_visit(edit frontier, 0s, "one")
+  used = expect_visit(edit frontier, 0s, "one").ticket
   frontier.finish(used, at(0s), 0s)
   _ = expect_visit(edit frontier, 0s, "two")
   expect frontier.finish(used, at(0s), 0s) fails :not_open
 }
 
 test "hosts on one machine take turns, and don't hold up others" {
-  var frontier = frontier_of(["a", "b", "c"])
+  var frontier = frontier_with_hosts(["a", "b", "c"], three_second_gap)
   for host in ["a", "b"] { frontier.set_machine(host, "shared") }
-  first = expect_visit(edit frontier, 0s, "a")
+  first = expect_visit(edit frontier, 0s, "a").ticket
   _ = expect_visit(edit frontier, 0s, "c")
   expect frontier.next(at(1m)) is :busy
 
@@ -131,7 +119,7 @@ test "hosts on one machine take turns, and don't hold up others" {
 }
 
 test "spellings that DNS treats alike are one machine, with one set of limits" {
-  var frontier = frontier_of(["a", "b"])
+  var frontier = frontier_with_hosts(["a", "b"], three_second_gap)
   frontier.set_machine("A.", "Rack.Example")
   frontier.set_machine("b", "rack.example.")
   frontier.set_machine_limits("RACK.EXAMPLE..", MachineLimits { max_open: 2, gap: 7s })
@@ -141,21 +129,21 @@ test "spellings that DNS treats alike are one machine, with one set of limits" {
 
 test "names that differ in any other way are different hosts and machines" {
   names: List<Str> = ["", "a", ".a", "a ", "a.b", "a..b", "ab", "é", "É", "1.11.1.1", "11.1.1.1"]
-  var frontier = frontier_of(names)
+  var frontier = frontier_with_hosts(names, three_second_gap)
   for name in names { frontier.set_machine(name, name) }
   for name in names { _ = expect_visit(edit frontier, 0s, name) }
 }
 
 test "a host isn't on a machine just because they have the same name" {
-  var frontier = frontier_of(["a", "b"])
+  var frontier = frontier_with_hosts(["a", "b"], three_second_gap)
   frontier.set_machine("a", "b")
   for item in ["a", "b"] { _ = expect_visit(edit frontier, 0s, item) }
 }
 
 test "visits that were open before their hosts were grouped all have to end" {
-  var frontier = frontier_of(["a", "b", "c"])
-  first = expect_visit(edit frontier, 0s, "a")
-  second = expect_visit(edit frontier, 0s, "b")
+  var frontier = frontier_with_hosts(["a", "b", "c"], three_second_gap)
+  first = expect_visit(edit frontier, 0s, "a").ticket
+  second = expect_visit(edit frontier, 0s, "b").ticket
   for host in ["a", "b", "c"] { frontier.set_machine(host, "shared") }
   frontier.finish(first, at(10s), 0s)
   expect frontier.next(at(20s)) is :busy
@@ -165,17 +153,17 @@ test "visits that were open before their hosts were grouped all have to end" {
 }
 
 test "a visit that ended before its host was grouped starts the machine's gap" {
-  var frontier = frontier_of(["a", "b"])
-  frontier.finish(expect_visit(edit frontier, 0s, "a"), at(1s), 1s)
+  var frontier = frontier_with_hosts(["a", "b"], three_second_gap)
+  frontier.finish(expect_visit(edit frontier, 0s, "a").ticket, at(1s), 1s)
   for host in ["b", "a"] { frontier.set_machine(host, "shared") }
   expect frontier.next(at(2s)) == :wait_until(at(4s))
 }
 
 test "a host that moves during a visit holds both machines until it ends" {
-  var frontier = frontier_of(["mover", "a", "b"])
+  var frontier = frontier_with_hosts(["mover", "a", "b"], three_second_gap)
   for host in ["mover", "a"] { frontier.set_machine(host, "old") }
   frontier.set_machine("b", "new")
-  ticket = expect_visit(edit frontier, 0s, "mover")
+  ticket = expect_visit(edit frontier, 0s, "mover").ticket
   for machine in ["new", "old", "new"] { frontier.set_machine("mover", machine) }
   expect frontier.next(at(1m)) is :busy
 
@@ -185,7 +173,7 @@ test "a host that moves during a visit holds both machines until it ends" {
 }
 
 test "a machine's own limits allow several visits, whose starts are still spaced" {
-  var frontier = frontier_of(["a", "b", "c"])
+  var frontier = frontier_with_hosts(["a", "b", "c"], three_second_gap)
   frontier.set_machine_limits("large", MachineLimits { max_open: 2, gap: 100ms })
   for host in ["a", "b", "c"] { frontier.set_machine(host, "large") }
   _ = expect_visit(edit frontier, 0s, "a")
@@ -195,13 +183,13 @@ test "a machine's own limits allow several visits, whose starts are still spaced
 }
 
 test "a crawl delay applies to a rest that has begun, and dropping it keeps a requested pause" {
-  var frontier = frontier_of(["a", "a"])
-  frontier.finish(expect_visit(edit frontier, 0s, "a"), at(1s), 0s, pause: 5s)
+  var frontier = frontier_with_hosts(["a", "a"])
+  frontier.finish(expect_visit(edit frontier, 0s, "a").ticket, at(1s), 0s, pause: 5s)
   frontier.set_crawl_delay("a", 30s)
   expect frontier.next(at(10s)) == :wait_until(at(31s))
 
   frontier.set_crawl_delay("a", 0s)
-  frontier.finish(expect_visit(edit frontier, 10s, "a"), at(10s), 0s, pause: 5s)
+  frontier.finish(expect_visit(edit frontier, 10s, "a").ticket, at(10s), 0s, pause: 5s)
   frontier.add("a", "last")
   frontier.set_crawl_delay("a", 0s)
   expect frontier.next(at(10s)) == :wait_until(at(15s))
@@ -209,9 +197,9 @@ test "a crawl delay applies to a rest that has begun, and dropping it keeps a re
 
 test "a report from the far future neither holds up another host nor cuts its rest short" {
   huge = Duration.from_ms(Int.max_value())
-  var frontier = frontier_of(["odd", "odd", "b", "b"])
-  odd = expect_visit(edit frontier, 0s, "odd")
-  frontier.finish(expect_visit(edit frontier, 0s, "b"), at(0s), 0s)
+  var frontier = frontier_with_hosts(["odd", "odd", "b", "b"])
+  odd = expect_visit(edit frontier, 0s, "odd").ticket
+  frontier.finish(expect_visit(edit frontier, 0s, "b").ticket, at(0s), 0s)
   (ended, took, pause) = each((at(huge), 0s, 0s), (at(0s), huge, 0s), (at(0s), 0s, huge))
   frontier.finish(odd, ended, took, pause)
   expect frontier.next(at(0s)) == :wait_until(at(1s))
@@ -223,28 +211,26 @@ test "a report from the far future neither holds up another host nor cuts its re
 // The next three are limits that README.md or NOTES.md gives.
 
 test "a report from the far future holds up the host's machine until then" {
-  var frontier = frontier_of(["odd", "neighbor"])
+  var frontier = frontier_with_hosts(["odd", "neighbor"], three_second_gap)
   for host in ["odd", "neighbor"] { frontier.set_machine(host, "shared") }
-  frontier.finish(expect_visit(edit frontier, 0s, "odd"), at(1s), took: 1000h)
+  frontier.finish(expect_visit(edit frontier, 0s, "odd").ticket, at(1s), took: 1000h)
   expect frontier.next(at(1s)) == :wait_until(at(1000h + 3s))
 }
 
 test "at the end of time, no host rests" {
   end = MonotonicTime.distant_future()
-  var frontier = frontier_of(["a", "a"])
+  var frontier = frontier_with_hosts(["a", "a"])
   :visit(visit) = frontier.next(end) else panic("expected a visit")
   frontier.finish(visit.ticket, end, 1s, pause: 1h)
   expect frontier.next(end) is :visit(_)
 }
 
 test "two spellings of an IPv6 address are two machines" {
-  var frontier = frontier_of(["a", "b"])
+  var frontier = frontier_with_hosts(["a", "b"], three_second_gap)
   frontier.set_machine("a", "2001:db8::1")
   frontier.set_machine("b", "2001:db8:0:0:0:0:0:1")
   for item in ["a", "b"] { _ = expect_visit(edit frontier, 0s, item) }
 }
-
-unique type Job { number: Int }
 
 test "an item needn't be copyable" {
   var frontier = Frontier<Job>.new()

@@ -1,19 +1,13 @@
 // Items that always fail, on a host that's healthy. A visit takes no time.
 
 import polite { Frontier }
-import ../helpers { at }
-import ./visits { expect_visit, fail_visit, frontier_of, given_up, pass_visit }
-
-// Fails a visit at the first time that it's allowed, while host a is still up.
-fn fail_on_time(edit frontier: Frontier<Text>, elapsed: Duration, item: Str, try_number: Int) {
-  expect frontier.next(at(elapsed - 1us)) == :wait_until(at(elapsed))
-  expect not frontier.is_down("a")
-  fail_visit(edit frontier, elapsed, item, try_number)
+import ../helpers {
+  at, expect_visit, fail_on_time, fail_visit, frontier_with_items, given_up, pass_visit,
 }
 
 // Items p and q go ahead of the others, and have each failed twice.
 fn frontier_with_broken_links(others: [Str]) -> Frontier<Text> {
-  var frontier = frontier_of(others)
+  var frontier = frontier_with_items(others)
   for item in ["p", "q"] { frontier.add("a", item, priority: 1) }
   fail_visit(edit frontier, 0s, "p", 1)
   fail_on_time(edit frontier, 30s, "q", 1)

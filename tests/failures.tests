@@ -1,11 +1,12 @@
 // Failed visits, as a caller sees them. Unless a test says otherwise, a visit takes no time.
 
 import polite { Frontier, Next, Policy, Refused, Visit }
-import ../helpers { at }
-import ./visits { expect_visit, fail_visit, frontier_of, given_up, pass_visit }
+import ../helpers {
+  Job, at, expect_visit, fail_on_time, fail_visit, frontier_with_items, given_up, pass_visit,
+}
 
 test "an item that fails three times is given up, and collected once" {
-  var frontier = frontier_of(["x"])
+  var frontier = frontier_with_items(["x"])
   fail_visit(edit frontier, 0s, "x", 1)
   expect frontier.next(at(0s)) == :wait_until(at(30s))
   fail_visit(edit frontier, 30s, "x", 2)
@@ -23,7 +24,7 @@ test "an item that fails three times is given up, and collected once" {
 }
 
 test "a success sets a host's failures back to zero, but not another item's tries" {
-  var frontier = frontier_of(["p", "q"])
+  var frontier = frontier_with_items(["p", "q"])
   fail_visit(edit frontier, 0s, "p", 1)
   pass_visit(edit frontier, 30s, "q", 1)
   expect frontier.next(at(30s)) == :wait_until(at(31s))
@@ -32,7 +33,7 @@ test "a success sets a host's failures back to zero, but not another item's trie
 }
 
 fn answer_after_slow_failure(policy: Policy, pause: Duration) -> Next<Text> {
-  var frontier = frontier_of(["x"], policy)
+  var frontier = frontier_with_items(["x"], policy)
   visit = expect_visit(edit frontier, 0s, "x", 1)
   frontier.finish_failed(visit.ticket, visit.item, at(20s), 20s, pause)
   frontier.next(at(20s))
@@ -57,7 +58,8 @@ test "a failure holds up its machine for just the gap, and its item keeps its pr
 }
 
 test "a backoff stays at its longest, for as many tries as are allowed" {
-  var frontier = frontier_of(["x"], Policy { max_tries: 200, down_after: none }), elapsed = 0s
+  var frontier = frontier_with_items(["x"], Policy { max_tries: 200, down_after: none })
+  var elapsed = 0s
   doubling: List<Duration> = [30s, 60s, 120s, 240s, 480s, 960s, 1920s]
   for earlier, wait in doubling + List.filled(192, 3600s) {
     fail_visit(edit frontier, elapsed, "x", earlier + 1)
@@ -71,7 +73,7 @@ test "a backoff stays at its longest, for as many tries as are allowed" {
 }
 
 test "a failure is refused as an ordinary report is, and then counts for nothing" {
-  var frontier = frontier_of(["x"])
+  var frontier = frontier_with_items(["x"])
   ticket = expect_visit(edit frontier, 0s, "x", 1).ticket
   expect frontier.finish_failed(ticket, "x", at(0s), -1s) fails Refused {
     reason: :negative_duration,
@@ -98,7 +100,7 @@ test "a refusal prints its reason, and not its item" {
 }
 
 test "a failed item waits behind its equals on any host, and ahead of those added later" {
-  var frontier = frontier_of(["failed"])
+  var frontier = frontier_with_items(["failed"])
   visit = expect_visit(edit frontier, 0s, "failed", 1)
   frontier.add("b", "earlier")
   frontier.finish_failed(visit.ticket, visit.item, at(0s), 0s)
@@ -109,26 +111,19 @@ test "a failed item waits behind its equals on any host, and ahead of those adde
 }
 
 test "equal items count their tries separately" {
-  var frontier = frontier_of(["x", "x"], Policy { max_tries: 2 })
+  var frontier = frontier_with_items(["x", "x"], Policy { max_tries: 2 })
   for turn, try_number in [1, 1, 2, 2] { fail_visit(edit frontier, turn * 1h, "x", try_number) }
   expect frontier.collect_given_up() == List.filled(2, given_up("x", 2, :out_of_tries))
 }
 
 // Host a has failed five times, the last of them at 450s.
 fn frontier_with_host_down() -> Frontier<Text> {
-  var frontier = frontier_of(["p", "q", "r"])
+  var frontier = frontier_with_items(["p", "q", "r"])
   fail_visit(edit frontier, 0s, "p", 1)
-  for (elapsed, item, try_number) in [
-    (30s, "q", 1),
-    (90s, "r", 1),
-    (210s, "p", 2),
-    (450s, "q", 2),
-  ] {
-    expect frontier.next(at(elapsed - 1us)) == :wait_until(at(elapsed))
-    expect not frontier.is_down("a")
-    fail_visit(edit frontier, elapsed, item, try_number)
-  }
-
+  fail_on_time(edit frontier, 30s, "q", 1)
+  fail_on_time(edit frontier, 90s, "r", 1)
+  fail_on_time(edit frontier, 210s, "p", 2)
+  fail_on_time(edit frontier, 450s, "q", 2)
   frontier
 }
 
@@ -156,7 +151,7 @@ test "a host that's down takes no item until it's revived, and then finishes its
 }
 
 test "the failed item is given up first, as out of tries if it is, and then the others best first" {
-  var frontier = frontier_of(["failed"], Policy { max_tries: 1, down_after: 1 })
+  var frontier = frontier_with_items(["failed"], Policy { max_tries: 1, down_after: 1 })
   visit = expect_visit(edit frontier, 0s, "failed", 1)
   (lowest, highest) = (Int.min_value(), Int.max_value())
   for (item, priority) in [("low", lowest), ("tie 1", 5), ("high", highest), ("tie 2", 5)] {
@@ -177,7 +172,7 @@ test "the failed item is given up first, as out of tries if it is, and then the 
 }
 
 test "reviving a host that's up restarts its count, even during a visit" {
-  var frontier = frontier_of(["x"], Policy { down_after: 2 })
+  var frontier = frontier_with_items(["x"], Policy { down_after: 2 })
   fail_visit(edit frontier, 0s, "x", 1)
   visit = expect_visit(edit frontier, 30s, "x", 2)
   for host in ["a", "unheard of"] { frontier.revive(host) }
@@ -188,13 +183,11 @@ test "reviving a host that's up restarts its count, even during a visit" {
 
 // This is the limit that README.md gives.
 test "whatever is handed back takes the released item's place" {
-  var frontier = frontier_of(["x"])
+  var frontier = frontier_with_items(["x"])
   frontier.finish_failed(expect_visit(edit frontier, 0s, "x", 1).ticket, "other", at(0s), 0s)
   pass_visit(edit frontier, 30s, "other", 2)
   expect frontier.next(at(30s)) is :done
 }
-
-unique type Job { number: Int }
 
 test "an item that can't be copied outlasts a refusal, a retry and being given up" {
   var frontier = Frontier<Job>.new(Policy { max_tries: 2 })

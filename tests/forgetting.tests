@@ -1,8 +1,7 @@
 // Forgetting a host, as a caller sees it. Unless a test says otherwise, a visit takes no time.
 
 import polite { Forgotten, Frontier, GivenUp, MachineLimits, Policy }
-import ../helpers { at }
-import ./visits { expect_visit, fail_visit, frontier_of, given_up, pass_visit }
+import ../helpers { Job, at, expect_visit, fail_visit, frontier_with_items, given_up, pass_visit }
 
 fn forgotten(item: Str, priority: Int = 0, tries: Int = 0) -> Forgotten<Text> {
   Forgotten { item, priority, tries }
@@ -30,7 +29,7 @@ test "forgetting a host that was never heard of changes nothing" {
 }
 
 test "a forgotten item comes with its tries, and its host has no failures in a row" {
-  var frontier = frontier_of(["x"])
+  var frontier = frontier_with_items(["x"])
   fail_visit(edit frontier, 0s, "x", 1)
   frontier.add("b", "y", 9)
   pass_visit(edit frontier, 30s, "y", 1)
@@ -42,7 +41,7 @@ test "a forgotten item comes with its tries, and its host has no failures in a r
 }
 
 test "a forgotten host isn't down, and what was given up stays until it's collected" {
-  var frontier = frontier_of(["p", "q"], Policy { down_after: 1 })
+  var frontier = frontier_with_items(["p", "q"], Policy { down_after: 1 })
   fail_visit(edit frontier, 0s, "p", 1)
   expect frontier.is_down("a")
   expect frontier.next(at(100s)) is :done
@@ -88,7 +87,7 @@ test "a forgotten host has no machine, and the machine keeps its other hosts and
 test "forgetting a host cuts short no rest, requested pause or backoff" {
   (took, pause, is_failure, until) =
     each((2s, 0s, false, 22s), (0s, 500s, false, 500s), (0s, 0s, true, 30s))
-  var frontier = frontier_of(["x"], Policy { down_after: each(1, 5) })
+  var frontier = frontier_with_items(["x"], Policy { down_after: each(1, 5) })
   ticket = expect_visit(edit frontier, 0s, "x", 1).ticket
   if is_failure {
     frontier.finish_failed(ticket, "x", at(took), took, pause)
@@ -103,7 +102,7 @@ test "forgetting a host cuts short no rest, requested pause or backoff" {
 }
 
 test "forgetting a host during its rest drops its crawl delay at once" {
-  var frontier = frontier_of(["x"])
+  var frontier = frontier_with_items(["x"])
   frontier.set_crawl_delay("a", 60s)
   pass_visit(edit frontier, 0s, "x", 1)
   _ = frontier.forget("a")
@@ -140,7 +139,7 @@ test "a forgotten host's last visit counts against its old machine, and one that
 }
 
 test "a visit that fails after its host is forgotten gives its item up, even on its last try" {
-  var frontier = frontier_of(["x"], Policy { max_tries: each(2, 3), down_after: 2 })
+  var frontier = frontier_with_items(["x"], Policy { max_tries: each(2, 3), down_after: 2 })
   fail_visit(edit frontier, 0s, "x", 1)
   visit = expect_visit(edit frontier, 30s, "x", 2)
   expect frontier.forget("a").is_empty()
@@ -155,7 +154,7 @@ test "a visit that fails after its host is forgotten gives its item up, even on 
 }
 
 test "a visit that succeeds after its host is forgotten is an ordinary one, and so is the next" {
-  var frontier = frontier_of(["x"])
+  var frontier = frontier_with_items(["x"])
   ticket = expect_visit(edit frontier, 0s, "x", 1).ticket
   _ = frontier.forget("a")
   frontier.add("a", "z")
@@ -168,7 +167,7 @@ test "a visit that succeeds after its host is forgotten is an ordinary one, and 
 }
 
 test "a visit that fails after its host is forgotten isn't retried, so it can't crowd a machine" {
-  var frontier = frontier_of(["x"])
+  var frontier = frontier_with_items(["x"])
   for host in ["a", "b"] { frontier.set_machine(host, "shared") }
   frontier.set_crawl_delay("a", 600s)
   frontier.add("b", "y")
@@ -188,7 +187,7 @@ test "a visit that fails after its host is forgotten isn't retried, so it can't 
 }
 
 test "a visit from before forgetting doesn't take the fresh host down" {
-  var frontier = frontier_of(["x"], Policy { down_after: 1 })
+  var frontier = frontier_with_items(["x"], Policy { down_after: 1 })
   x = expect_visit(edit frontier, 0s, "x", 1)
   _ = frontier.forget("a")
   frontier.add("a", "z")
@@ -217,8 +216,6 @@ test "a visit from before forgetting earns its rest, but doesn't lengthen a late
   _ = expect_visit(edit frontier, 220s, "z", 2)
   expect frontier.collect_given_up() == [given_up("x", 3, :host_forgotten, priority: 7)]
 }
-
-unique type Job { number: Int }
 
 test "items that can't be copied are returned too, whatever their priority" {
   (lowest, highest) = (Int.min_value(), Int.max_value())
