@@ -6,6 +6,7 @@ import polite {
 import sim
 import tasks
 
+const worker_count = 5
 const pages = 3
 const min_rest = 50ms
 const gap = 10ms
@@ -100,42 +101,38 @@ fn work() {
   }
 }
 
-test "workers that run at once crowd no server, and fetch each page once" {
-  limits = MachineLimits { max_open: 2, gap }
-  var frontier = Frontier<Int>.new(Policy { min_rest, rest_factor: 0, machine_limits: limits })
-  var expected = List<(Text, Int)>()
+// Returns each page of each host, in sorted order.
+fn all_pages() -> List<(Text, Int)> {
+  hosts.flat_map(host => List.filled_by(pages, page => (host, page))).sorted()
+}
+
+// Every page is waiting, and all of the hosts but one share a machine.
+fn new_dispatcher() -> Dispatcher {
+  machine_limits = MachineLimits { max_open: 2, gap }
+  var frontier =
+    Frontier<Int>.new(Policy { min_rest, rest_factor: 0, machine_limits, first_backoff })
   for host in hosts {
     if host != "alone" { frontier.set_machine(host, "shared") }
-    for page in 0..pages {
-      frontier.add(host, page)
-      expected.push((host, page))
-    }
+    for page in 0..pages { frontier.add(host, page) }
   }
 
-  with Work = Dispatcher { frontier }, Web = Servers {} {
-    simulate(only: [], () => tasks.each_index(5, _ => work()))
-    expect Web.served().sorted() == expected.sorted()
+  Dispatcher { frontier }
+}
+
+test "workers that run at once crowd no server, and fetch each page once" {
+  with Work = new_dispatcher(), Web = Servers {} {
+    simulate(only: [], () => tasks.each_index(worker_count, _ => work()))
+    expect Web.served().sorted() == all_pages()
   }
 }
 
 test "workers that run at once back off from failing servers, and lose only a dead one's pages" {
-  machine_limits = MachineLimits { max_open: 2, gap }
-  var frontier =
-    Frontier<Int>.new(Policy { min_rest, rest_factor: 0, machine_limits, first_backoff })
-  var live = List<(Text, Int)>(), dead = List<(Text, Int)>()
-  for host in hosts {
-    if host != "alone" { frontier.set_machine(host, "shared") }
-    for page in 0..pages {
-      frontier.add(host, page)
-      if host == "a" { dead.push((host, page)) } else { live.push((host, page)) }
-    }
-  }
-
   servers = Servers { refusals: Map.of_pairs([("a", Int.max_value()), ("b", 4)]) }
-  with Work = Dispatcher { frontier }, Web = take servers {
-    simulate(only: [], () => tasks.each_index(5, _ => work()))
-    expect Web.served().sorted() == live.sorted()
-    expect Work.collect().map(lost => (lost.host, lost.item)).sorted() == dead
+  with Work = new_dispatcher(), Web = take servers {
+    simulate(only: [], () => tasks.each_index(worker_count, _ => work()))
+    expect Web.served().sorted() == all_pages().filter(((host, _)) => host != "a")
+    expect Work.collect().map(lost => (lost.host, lost.item)).sorted()
+      == all_pages().filter(((host, _)) => host == "a")
   }
 }
 
@@ -147,26 +144,14 @@ fn keep_resubscribing() {
 }
 
 test "forgetting hosts while workers run crowds no server, and loses or repeats no page" {
-  machine_limits = MachineLimits { max_open: 2, gap }
-  var frontier =
-    Frontier<Int>.new(Policy { min_rest, rest_factor: 0, machine_limits, first_backoff })
-  var expected = List<(Text, Int)>()
-  for host in hosts {
-    if host != "alone" { frontier.set_machine(host, "shared") }
-    for page in 0..pages {
-      frontier.add(host, page)
-      expected.push((host, page))
-    }
-  }
-
   servers = Servers { refusals: Map.of_pairs([("a", 1), ("alone", 1)]) }
-  with Work = Dispatcher { frontier }, Web = take servers {
-    simulate(only: [], () => tasks.each_index(6, task => {
+  with Work = new_dispatcher(), Web = take servers {
+    simulate(only: [], () => tasks.each_index(1 + worker_count, task => {
       if task == 0 { keep_resubscribing() } else { work() }
     }))
 
     dropped = Work.dropped()
-    expect (Web.served() + dropped).sorted() == expected.sorted()
+    expect (Web.served() + dropped).sorted() == all_pages()
     expect Work.collect().map(lost => ((lost.host, lost.item), lost.reason))
       == dropped.map(page => (page, GiveUpReason.host_forgotten))
   }
