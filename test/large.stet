@@ -4,14 +4,30 @@
 import polite { Frontier, Policy, Ticket }
 import random
 
+const item_count = 1_000_000
 const max_in_flight = 64
+const broken_link_tries = 500_000
 
-data Shape { items: Size, hosts: Size, machines: Size }
-data Miscounted { added: Int, came_out: Int }
+data Shape { hosts: Size, machines: Size = 0 }
 
-fn filled(shape: Shape, policy: Policy = Policy {}) -> Frontier<Int> {
+// How many of the items a run has accounted for, and what it did with them.
+data Tally { items: Int, summary: Text }
+
+data Miscounted { added: Int, counted: Int }
+
+// Fills a frontier, times a run on it, and fails unless the run accounts for every item.
+fn measure<E>(shape: Shape, policy: Policy, run: fn(edit Frontier<Int>) -> Tally fails E) {
+  start = Clock.monotonic()
+  var frontier = filled(shape, policy)
+  added = Clock.monotonic()
+  Tally { items, summary } = run(edit frontier)
+  if items != item_count { fail Miscounted { added: item_count, counted: items } }
+  Console.print("{shape}: added in {added - start}, {summary} in {Clock.monotonic() - added}")
+}
+
+fn filled(shape: Shape, policy: Policy) -> Frontier<Int> {
   var frontier = Frontier<Int>.new(policy), rng = random.new(1)
-  for item in 0..shape.items {
+  for item in 0..item_count {
     frontier.add("host{item % shape.hosts}", item, rng.below(1000))
   }
 
@@ -24,8 +40,8 @@ fn filled(shape: Shape, policy: Policy = Policy {}) -> Frontier<Int> {
   frontier
 }
 
-// Makes every visit in simulated time, and returns how many there were.
-fn visit_all(edit frontier: Frontier<Int>) -> Int {
+// Makes every visit in simulated time.
+fn visit_all(edit frontier: Frontier<Int>) -> Tally {
   var now = Clock.monotonic(), open = Deque<Ticket>(), visited = 0, rng = random.new(2)
   loop {
     match frontier.next(now) {
@@ -36,7 +52,7 @@ fn visit_all(edit frontier: Frontier<Int>) -> Int {
       }
       :wait_until(time) => now = time
       :busy => {}
-      :done => return visited
+      :done => return Tally { items: visited, summary: "visited" }
     }
 
     now += 1ms
@@ -44,8 +60,8 @@ fn visit_all(edit frontier: Frontier<Int>) -> Int {
   }
 }
 
-// Fails every visit in simulated time, and returns how many there were.
-fn fail_all(edit frontier: Frontier<Int>) -> Int {
+// Fails every visit in simulated time.
+fn fail_all(edit frontier: Frontier<Int>) -> Tally {
   var now = Clock.monotonic(), failed = 0
   loop {
     match frontier.next(now) {
@@ -55,84 +71,62 @@ fn fail_all(edit frontier: Frontier<Int>) -> Int {
       }
       :wait_until(time) => now = time
       :busy => panic("this loop leaves no visit open")
-      :done => return failed
+      :done => break
     }
   }
+
+  Tally { items: frontier.collect_given_up().size, summary: "given up after {failed} failures" }
+}
+
+fn forget_all(edit frontier: Frontier<Int>, hosts: Size) -> Tally {
+  var forgotten = 0
+  for host in 0..hosts { forgotten += frontier.forget("host{host}").size }
+  Tally { items: forgotten, summary: "forgotten" }
 }
 
 // Each retry of one broken link has to know that its host has untried items.
-fn retry_broken_link(shape: Shape) {
-  tries = 500_000
-  var frontier = filled(shape, Policy { max_tries: tries }), now = Clock.monotonic()
-  start = now
+fn retry_broken_link(edit frontier: Frontier<Int>) -> Tally {
+  var now = Clock.monotonic()
   frontier.add("host0", -1, priority: 1000)
-  for _ in 0..tries {
+  for _ in 0..broken_link_tries {
     :visit(visit) = frontier.next(now) else panic("the host is up, and has backed off")
     frontier.finish_failed(visit.ticket, visit.item, now, took: 0s)
     now += 1h
   }
 
-  if frontier.size != shape.items {
-    fail Miscounted { added: shape.items, came_out: frontier.size }
-  }
-
-  Console.print("{shape}: kept through {tries} failures, in {Clock.monotonic() - start}")
+  Tally { items: frontier.size, summary: "kept through {broken_link_tries} failures" }
 }
 
 // Forgets each host during a visit, which then fails.
-fn forget_during_visits(shape: Shape) {
-  var frontier = filled(shape), came_out = 0
-  start = Clock.monotonic()
-  while frontier.next(start) is :visit(visit) {
-    came_out += frontier.forget(visit.host).size
-    frontier.finish_failed(visit.ticket, visit.item, start, took: 0s)
+fn forget_during_visits(edit frontier: Frontier<Int>) -> Tally {
+  now = Clock.monotonic()
+  var forgotten = 0
+  while frontier.next(now) is :visit(visit) {
+    forgotten += frontier.forget(visit.host).size
+    frontier.finish_failed(visit.ticket, visit.item, now, took: 0s)
   }
 
-  came_out += frontier.collect_given_up().size
-  if came_out != shape.items { fail Miscounted { added: shape.items, came_out } }
-  Console.print("{shape}: forgotten during visits in {Clock.monotonic() - start}")
+  Tally { items: forgotten + frontier.collect_given_up().size, summary: "forgotten during visits" }
 }
 
 fn main() {
-  for (hosts, machines) in [
-    (1, 0),
-    (100_000, 0),
-    (100_000, 1),
-    (100_000, 1000),
-    (100_000, 100_000),
-  ] {
-    shape = Shape { items: 1_000_000, hosts, machines }
-    start = Clock.monotonic()
-    var frontier = filled(shape)
-    added = Clock.monotonic()
-    visited = visit_all(edit frontier)
-    if visited != shape.items { fail Miscounted { added: shape.items, came_out: visited } }
-    Console.print("{shape}: added in {added - start}, visited in {Clock.monotonic() - added}")
+  one_host = Shape { hosts: 1 }
+  ungrouped = Shape { hosts: 100_000 }
+  one_machine = Shape { ..ungrouped, machines: 1 }
+  some_machines = Shape { ..ungrouped, machines: 1000 }
+  own_machines = Shape { ..ungrouped, machines: 100_000 }
+
+  for shape in [one_host, ungrouped, one_machine, some_machines, own_machines] {
+    measure(shape, Policy {}, visit_all)
   }
 
-  for (hosts, machines, policy) in [
-    (1, 0, Policy {}),
-    (100_000, 1, Policy {}),
-    (100_000, 1000, Policy { max_tries: 2, down_after: none }),
-  ] {
-    shape = Shape { items: 1_000_000, hosts, machines }
-    var frontier = filled(shape, policy)
-    start = Clock.monotonic()
-    failed = fail_all(edit frontier)
-    came_out = frontier.collect_given_up().size
-    if came_out != shape.items { fail Miscounted { added: shape.items, came_out } }
-    Console.print("{shape}: given up after {failed} failures, in {Clock.monotonic() - start}")
+  for shape in [one_host, one_machine] { measure(shape, Policy {}, fail_all) }
+  measure(some_machines, Policy { max_tries: 2, down_after: none }, fail_all)
+
+  for shape in [one_host, one_machine, own_machines] {
+    measure(shape, Policy {}, frontier => forget_all(edit frontier, shape.hosts))
   }
 
-  for (hosts, machines) in [(1, 0), (100_000, 1), (100_000, 100_000)] {
-    shape = Shape { items: 1_000_000, hosts, machines }
-    var frontier = filled(shape), came_out = 0
-    start = Clock.monotonic()
-    for host in 0..hosts { came_out += frontier.forget("host{host}").size }
-    if came_out != shape.items { fail Miscounted { added: shape.items, came_out } }
-    Console.print("{shape}: forgotten in {Clock.monotonic() - start}")
-  }
-
-  retry_broken_link(Shape { items: 1_000_000, hosts: 1, machines: 0 })
-  forget_during_visits(Shape { items: 1_000_000, hosts: 100_000, machines: 0 })
+  measure(one_host, Policy { max_tries: broken_link_tries }, retry_broken_link)
+  measure(ungrouped, Policy {}, forget_during_visits)
 }
