@@ -182,6 +182,23 @@ test "a machine's own limits allow several visits, whose starts are still spaced
   expect frontier.next(at(1h)) is :busy
 }
 
+test "lowered limits wait for the visits that are open, and a new gap applies at once" {
+  var frontier = frontier_with_hosts(["a", "b", "c", "d"])
+  for host in ["a", "b", "c", "d"] { frontier.set_machine(host, "shared") }
+  frontier.set_machine_limits("shared", MachineLimits { max_open: 3, gap: 0s })
+  a = expect_visit(edit frontier, 0s, "a").ticket
+  b = expect_visit(edit frontier, 0s, "b").ticket
+  c = expect_visit(edit frontier, 0s, "c").ticket
+  frontier.set_machine_limits("shared", MachineLimits { max_open: 1, gap: 5s })
+  for ticket in [a, b] { frontier.finish(ticket, at(10s), 0s) }
+  expect frontier.next(at(20s)) is :busy
+
+  frontier.finish(c, at(20s), 0s)
+  expect frontier.next(at(20s)) == :wait_until(at(25s))
+  frontier.set_machine_limits("shared", MachineLimits { max_open: 1, gap: 2s })
+  expect frontier.next(at(20s)) == :wait_until(at(22s))
+}
+
 test "a crawl delay applies to a rest that has begun, and dropping it keeps a requested pause" {
   var frontier = frontier_with_hosts(["a", "a"])
   frontier.finish(expect_visit(edit frontier, 0s, "a").ticket, at(1s), 0s, pause: 5s)

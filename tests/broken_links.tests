@@ -1,6 +1,6 @@
 // Items that always fail, on a host that's healthy. A visit takes no time.
 
-import polite { Frontier }
+import polite { Frontier, Policy }
 import ../helpers {
   at, expect_visit, fail_on_time, fail_visit, frontier_with_items, given_up, pass_visit,
 }
@@ -67,4 +67,20 @@ test "an item that's added during a retry keeps its host up" {
   frontier.finish_failed(p.ticket, p.item, at(450s), took: 0s)
   expect not frontier.is_down("a")
   expect frontier.next(at(450s)) == :wait_until(at(930s))
+}
+
+test "a success ends a run of failures that has passed the limit" {
+  var frontier = Frontier<Text>.new(Policy { down_after: 2 })
+  frontier.add("a", "x", priority: 1)
+  frontier.add("a", "y")
+  fail_visit(edit frontier, 0s, "x", 1)
+  fail_on_time(edit frontier, 30s, "x", 2)
+  fail_on_time(edit frontier, 90s, "x", 3)
+  expect not frontier.is_down("a")
+
+  pass_visit(edit frontier, 210s, "y", 1)
+  frontier.add("a", "z")
+  fail_on_time(edit frontier, 211s, "z", 1)
+  expect not frontier.is_down("a")
+  expect frontier.next(at(211s)) == :wait_until(at(241s))
 }

@@ -1,6 +1,6 @@
 // Failed visits, as a caller sees them. Unless a test says otherwise, a visit takes no time.
 
-import polite { Frontier, Next, Policy, Refused, Visit }
+import polite { Frontier, GivenUp, Next, Policy, Refused, Visit }
 import ../helpers {
   Job, at, expect_visit, fail_on_time, fail_visit, frontier_with_items, given_up, pass_visit,
 }
@@ -43,6 +43,16 @@ test "a host waits for the longer of its rest and its backoff, which max_rest do
   expect answer_after_slow_failure(Policy {}, pause: 0s) == :wait_until(at(220s))
   expect answer_after_slow_failure(Policy { max_rest: 10s }, pause: 0s) == :wait_until(at(50s))
   expect answer_after_slow_failure(Policy { max_rest: 10s }, pause: 500s) == :wait_until(at(520s))
+}
+
+test "a host waits for the longer of its crawl delay and its backoff" {
+  var frontier = frontier_with_items(["x"])
+  frontier.set_crawl_delay("a", 100s)
+  fail_visit(edit frontier, 0s, "x", 1)
+  fail_on_time(edit frontier, 100s, "x", 2)
+  fail_on_time(edit frontier, 200s, "x", 3)
+  frontier.add("a", "y")
+  expect frontier.next(at(200s)) == :wait_until(at(320s))
 }
 
 test "a failure holds up its machine for just the gap, and its item keeps its priority" {
@@ -171,6 +181,23 @@ test "the failed item is given up first, as out of tries if it is, and then the 
   pass_visit(edit frontier, 0s, "elsewhere", 1)
 }
 
+test "two hosts that go down give up their items in the order of the calls" {
+  var frontier = frontier_with_items(["p", "q"], Policy { down_after: 1 })
+  for item in ["r", "s"] { frontier.add("B.", item) }
+  p = expect_visit(edit frontier, 0s, "p", 1)
+  fail_visit(edit frontier, 0s, "r", 1)
+  frontier.add("b", "t", priority: 9)
+  frontier.finish_failed(p.ticket, p.item, at(0s), 0s)
+  expect frontier.next(at(0s)) is :done
+  expect frontier.collect_given_up() == [
+    GivenUp { ..given_up("r", 1, :host_down), host: "b" },
+    GivenUp { ..given_up("s", 0, :host_down), host: "b" },
+    GivenUp { ..given_up("t", 0, :host_down, priority: 9), host: "b" },
+    given_up("p", 1, :host_down),
+    given_up("q", 0, :host_down),
+  ]
+}
+
 test "reviving a host that's up restarts its count, even during a visit" {
   var frontier = frontier_with_items(["x"], Policy { down_after: 2 })
   fail_visit(edit frontier, 0s, "x", 1)
@@ -179,6 +206,23 @@ test "reviving a host that's up restarts its count, even during a visit" {
   frontier.finish_failed(visit.ticket, visit.item, at(30s), 0s)
   expect not frontier.is_down("a") and not frontier.is_down("unheard of")
   expect frontier.next(at(30s)) == :wait_until(at(60s))
+}
+
+test "a copy of a frontier knows nothing of the original's later failures and items" {
+  var frontier = frontier_with_items(["x"])
+  var snapshot = copy frontier
+  fail_visit(edit frontier, 0s, "x", 1)
+  frontier.add("a", "y")
+  expect frontier.size == 2
+  expect frontier.next(at(0s)) == :wait_until(at(30s))
+
+  expect snapshot.size == 1
+  _ = expect_visit(edit snapshot, 0s, "x", 1)
+}
+
+test "a caller can ask a policy whether a run of failures has reached its limit" {
+  expect not Policy {}.is_down_after(4) and Policy {}.is_down_after(5)
+  expect not Policy { down_after: none }.is_down_after(Int.max_value())
 }
 
 // This is the limit that README.md gives.

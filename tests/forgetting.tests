@@ -217,6 +217,37 @@ test "a visit from before forgetting earns its rest, but doesn't lengthen a late
   expect frontier.collect_given_up() == [given_up("x", 3, :host_forgotten, priority: 7)]
 }
 
+test "a visit stays forgotten when its host is forgotten again and revived" {
+  var frontier = frontier_with_items(["x"], Policy { down_after: 1 })
+  x = expect_visit(edit frontier, 0s, "x", 1)
+  _ = frontier.forget("a")
+  frontier.add("a", "y")
+  expect frontier.forget("a") == [forgotten("y")]
+
+  frontier.revive("a")
+  frontier.add("a", "z")
+  frontier.finish_failed(x.ticket, x.item, at(0s), took: 0s)
+  expect not frontier.is_down("a")
+  expect frontier.next(at(0s)) == :wait_until(at(30s))
+  expect frontier.collect_given_up() == [given_up("x", 1, :host_forgotten)]
+}
+
+test "a visit stays open and forgotten when its report is refused" {
+  var frontier = frontier_with_items(["x"])
+  ticket = expect_visit(edit frontier, 100s, "x", 1).ticket
+  _ = frontier.forget("a")
+  frontier.add("a", "y")
+  var message = ""
+  frontier.finish_failed(ticket, "x", at(100s), took: -1s) catch refusal { message = "{refusal}" }
+  expect message == "a visit can't take a negative time"
+  expect frontier.collect_given_up().is_empty()
+  expect frontier.next(at(100s)) is :busy
+
+  frontier.finish_failed(ticket, "x", at(100s), took: 5s)
+  expect frontier.next(at(100s)) == :wait_until(at(155s))
+  expect frontier.collect_given_up() == [given_up("x", 1, :host_forgotten)]
+}
+
 test "items that can't be copied are returned too, whatever their priority" {
   (lowest, highest) = (Int.min_value(), Int.max_value())
   var frontier = Frontier<Job>.new()
