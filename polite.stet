@@ -7,7 +7,7 @@ pub module
 
 part terms
 
-import ./high_water { HighWater }
+import ./backlog { Attempt, Backlog, Entry }
 import ./lane { Offer, Rank }
 import ./ledger { Host, Ledger, Machine, Outcome, VisitId }
 import ./policy
@@ -70,20 +70,6 @@ pub type Next<Item: Owned> =
   | busy  // Visits are open, and nothing will be ready until one of them is finished.
   | done  // No item is waiting, and no visit is open.
 
-// A waiting item, and how many tries it has had.
-type Entry<Item: Owned> { rank: Rank, item: Item, tries: Int }
-
-// What's remembered of a released item, in case it's handed back.
-type Attempt { priority: Int = 0, try_number: Int = 0 }
-
-// A host's waiting items, and the one that it released last.
-type Backlog<Item: Owned> {
-  entries: Heap<Entry<Item>>,
-  untried: Int = 0,  // How many of the entries have had no try.
-  high_water: HighWater,
-  last_attempt: Attempt = Attempt {},
-}
-
 pub type Frontier<Item: Owned> {
   // A host's position in this map is its id everywhere else.
   host_names: Map<Text, ()> = Map(),
@@ -97,7 +83,7 @@ pub type Frontier<Item: Owned> {
 }
   // The frontier's parts agree.
   claim @has_matching_ids()
-  claim @has_sound_backlogs()
+  claim @has_exact_size()
   claim @has_only_live_items()
   claim @has_current_lanes()
   claim @has_current_offers()
@@ -340,7 +326,11 @@ pub fn Frontier.finish_failed(
 
   host = ticket.id.host
   is_forgotten = @ledger.has_forgotten_visit(host)
-  is_excused = @backlogs.get(host) is some(backlog) and backlog.excuses_failure()
+
+  // A retry may only show that one page is broken, so an untried item gets its chance first.
+  is_excused = @backlogs.get(host) is some(backlog)
+    and backlog.last_attempt.try_number > 1
+    and backlog.has_untried()
   prove is_excused == is_spared
   outcome: Outcome = if is_excused { :excused_failure } else { :failure }
   stranded = @close(ticket, ended, took, pause, outcome) catch reason {
@@ -413,7 +403,7 @@ pub fn Frontier.forget(edit self, host: Str) -> List<Forgotten<Item>> {
   claim terminates
 
   id = @host_names.position(canonical(host)) else return []
-  entries = @backlogs[id].pop_all()
+  entries = @backlogs[id].remove_all()
   @size -= entries.size
   @schedule.set_offer(@ledger.machine_of(id), id, none)
   @ledger.forget(id)
@@ -548,9 +538,8 @@ fn Frontier.release(edit self, host: Size) -> Visit<Item> {
   claim never panics
 
   id = @ledger.start(host, @schedule.now)
-  Entry { rank, item, tries } = @backlogs[host].pop() else panic("an offer has an item")
-  (priority, try_number) = (rank.priority(), tries + 1)
-  @backlogs[host].last_attempt = Attempt { priority, try_number }
+  item = @backlogs[host].release() else panic("an offer has an item")
+  Attempt { priority, try_number } = @backlogs[host].last_attempt
   @size -= 1
   update_lane(edit @schedule, @ledger, @ledger.machine_of(host))
   update_offer(edit @schedule, @ledger, host, @backlogs[host])
@@ -591,7 +580,7 @@ fn Frontier.close(
     update_lane(edit @schedule, @ledger, machine)
   }
 
-  stranded = if @ledger.is_down(host) { @backlogs[host].pop_all() } else { [] }
+  stranded = if @ledger.is_down(host) { @backlogs[host].remove_all() } else { [] }
   @size -= stranded.size
   update_offer(edit @schedule, @ledger, host, @backlogs[host])
   stranded
@@ -635,43 +624,14 @@ fn update_lane(edit schedule: Schedule, ledger: Ledger, machine: Size) {
 fn offer<Item: Owned>(ledger: Ledger, host: Size, backlog: Backlog<Item>) -> Offer? {
   require host < ledger.hosts.size
 
-  Offer { rank: (try backlog.entries.peek()).rank, ready_at: try ledger.host_ready_at(host) }
-}
-
-// Returns whether a failure of the item that was released last should leave its host up. A retry
-// may only show that one page is broken, so an untried item gets its chance first.
-fn Backlog.excuses_failure(self) -> Bool { @last_attempt.try_number > 1 and @untried > 0 }
-
-fn Backlog.push(edit self, take entry: Entry<Item>) {
-  if entry.tries == 0 { @untried += 1 }
-  @entries.push(entry, goes_before)
-}
-
-// Removes the best item.
-fn Backlog.pop(edit self) -> Entry<Item>? {
-  best = try @entries.pop(goes_before)
-  if best.tries == 0 { @untried -= 1 }
-
-  // A high-water mark lets a small heap keep its room, but items can be of any size, and most hosts
-  // spend most of their time empty.
-  if @high_water.note_removal(@entries.size) or @entries.is_empty() { @entries.shrink_to_fit() }
-  best
-}
-
-// Removes all of the items, and returns them best first.
-fn Backlog.pop_all(edit self) -> List<Entry<Item>> {
-  var all = replace(edit @entries, Heap()).into_list()
-  @untried = 0
-  @high_water = HighWater.new()
-  all.sort_by(entry => entry.rank)
-  all
+  Offer { rank: try backlog.best_rank(), ready_at: try ledger.host_ready_at(host) }
 }
 
 // Returns a host's id, and adds the host if it's new.
 fn Frontier.host_id(edit self, name: Str) -> Size {
   id = @host_names.position_or_insert(canonical(name), ())
   if id == @backlogs.size {
-    @backlogs.push(Backlog { entries: Heap(), high_water: HighWater.new() })
+    @backlogs.push(Backlog.new())
     _ = @ledger.add_host()
   }
 
@@ -705,5 +665,3 @@ fn canonical(name: Str) -> Text {
 }
 
 fn too_many_items() -> never { panic("a frontier can't number more than 2^63 - 1 items") }
-
-fn goes_before<Item: Owned>(a: Entry<Item>, b: Entry<Item>) -> Bool { a.rank < b.rank }

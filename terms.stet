@@ -9,20 +9,16 @@ spec fn Frontier.has_matching_ids(self) -> Bool {
     and every _, id in @machine_ids { ledger.unknown_machine < id < @ledger.machines.size }
 }
 
-spec fn Frontier.has_sound_backlogs(self) -> Bool {
-  @size == @backlogs.sum(backlog => backlog.entries.size) and every backlog in @backlogs {
-    is_heap(backlog.entries.items(), goes_before)
-      and backlog.untried == backlog.entries.items().count(entry => entry.tries == 0)
-  }
+spec fn Frontier.has_exact_size(self) -> Bool {
+  @size == @backlogs.sum(backlog => backlog.items().size)
 }
 
 // Whether each waiting item has a try left and a host that's up, and each open visit is a try.
 spec fn Frontier.has_only_live_items(self) -> Bool {
   every host, backlog in @backlogs {
-    0 <= backlog.last_attempt.try_number <= @ledger.policy.max_tries
+    backlog.is_within_tries(@ledger.policy.max_tries)
       and (backlog.last_attempt.try_number > 0 or @ledger.host(host).activity is not :visiting(_))
-      and (backlog.entries.size == 0 or not @ledger.host(host).is_down)
-      and every entry in backlog.entries.items() { 0 <= entry.tries < @ledger.policy.max_tries }
+      and (backlog.items().size == 0 or not @ledger.host(host).is_down)
   }
 }
 
@@ -42,12 +38,12 @@ spec fn Frontier.has_current_offers(self) -> Bool {
 
 spec fn Frontier.expected_offer(self, machine: Size, host: Size) -> Offer? {
   if (try @ledger.hosts.get(host)).machine != machine { return none }
-  best = try (try @backlogs.get(host)).entries.items().first()
+  best = try (try @backlogs.get(host)).items().first()
   Offer { rank: best.rank, ready_at: try @ledger.host_ready_at(host) }
 }
 
 spec fn Frontier.backlog(self, host: Int) -> [Entry<Item>] {
-  if @backlogs.get(host) is some(backlog) { backlog.entries.items() } else { [] }
+  if @backlogs.get(host) is some(backlog) { backlog.items() } else { [] }
 }
 
 spec fn Frontier.last_attempt(self, host: Int) -> Attempt {
