@@ -43,10 +43,7 @@ pub fn Backlog.release(edit self) -> Item? {
   Entry { rank, item, tries } = try @entries.pop(goes_before)
   if tries == 0 { @untried -= 1 }
   @last_attempt = Attempt { priority: rank.priority(), try_number: tries + 1 }
-
-  // A high-water mark lets a small heap keep its room, but items can be of any size, and most hosts
-  // spend most of their time empty.
-  if @high_water.note_removal(@entries.size) or @entries.is_empty() { @entries.shrink_to_fit() }
+  if @high_water.note_removal(@entries.size, when_empty: :free_all) { @entries.shrink_to_fit() }
   item
 }
 

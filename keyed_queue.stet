@@ -39,7 +39,7 @@ pub fn KeyedQueue.set(edit self, id: Size, key: K?) {
     insert(edit @order, fresh, id)
   } else {
     @keys.swap_remove(id)
-    if @high_water.note_removal(@keys.size) { @shrink() }
+    if @high_water.note_removal(@keys.size, when_empty: :keep_a_little) { @shrink() }
   }
 }
 
