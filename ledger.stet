@@ -1,6 +1,7 @@
 // Records visits, and says when each host and machine may have its next one. The rules of
 // politeness are all here, and nothing here depends on items or on their order.
 
+import ./outcome { Outcome, Verdict }
 import ./policy { MachineLimits, Policy }
 
 // Stands for the machine of every host that hasn't been given one. It has no limits.
@@ -8,9 +9,6 @@ pub const unknown_machine = 0
 
 // Tells a visit from the ledger's others. Another ledger may give out the same id.
 pub data VisitId { host: Size, serial: Int, started: MonotonicTime }
-
-// An excused failure counts as any other does, but doesn't take its host down.
-pub type Outcome = success | failure | excused_failure
 
 pub type FinishError = not_open | negative_duration
 
@@ -41,17 +39,6 @@ pub data Host {
   crawl_delay: Duration = 0s,
   failures: Int = 0,  // How many visits in a row have failed.
   is_down: Bool = false,
-}
-
-// Counts how a visit ended, and returns the backoff that it has earned.
-fn Host.note_outcome(edit self, outcome: Outcome, is_forgotten: Bool, policy: Policy) -> Duration {
-  // A visit from before the host was forgotten isn't held against it, but the server still gets
-  // time to recover.
-  if outcome is not :success and is_forgotten { return policy.first_backoff }
-
-  @failures = if outcome is :success { 0 } else { @failures + 1 }
-  @is_down = outcome is :failure and policy.is_down_after(@failures)
-  policy.backoff_after(@failures)
 }
 
 pub data Machine {
@@ -379,7 +366,9 @@ pub fn Ledger.forget(edit self, host: Size) {
 
 // Returns whether a host has a visit open that started before the host was last forgotten.
 pub fn Ledger.has_forgotten_visit(self, host: Size) -> Bool {
-  @hosts.get(host) is some(state) and state.activity is :visiting(visit) and visit.is_forgotten
+  require host < @hosts.size
+
+  @hosts[host].activity is :visiting(visit) and visit.is_forgotten
 }
 
 pub fn Ledger.machine_of(self, host: Size) -> Size {
@@ -470,25 +459,24 @@ pub fn Ledger.finish(
   claim succeeds == ((old self).open_visit(visit_id) is not none and took >= 0s)
   claim if fails { identical(self, old self) }
   claim if succeeds and (old self).open_visit(visit_id) is some(visit) {
+    failures = match outcome {
+      :success | :forgotten_failure => 0
+      :failure | :spared_failure => old @hosts[visit_id.host].failures + 1
+    }
+
+    backoff = match outcome {
+      :success => 0s
+      :failure | :spared_failure => @policy.backoff_after(failures)
+      :forgotten_failure => @policy.first_backoff
+    }
+
     result == visit.machines
       and @hosts[visit_id.host].activity is :resting(rest)
       and rest.from == max(ended, visit.started + took)
-      and @hosts[visit_id.host].failures
-        == (if outcome is :success or visit.is_forgotten {
-          0
-        } else {
-          old @hosts[visit_id.host].failures + 1
-        })
+      and @hosts[visit_id.host].failures == failures
       and @hosts[visit_id.host].is_down
         == (outcome is :failure and @hosts[visit_id.host].has_reached_limit(@policy))
-      and rest.length == max(
-        @policy.rest_after(took, pause),
-        if outcome is :success {
-          0s
-        } else {
-          @policy.backoff_after(max(@hosts[visit_id.host].failures, 1))
-        },
-      )
+      and rest.length == max(@policy.rest_after(took, pause), backoff)
       and @has_used(old self, result, rest.from)
       and @has_freed(old self, result)
   }
@@ -501,7 +489,9 @@ pub fn Ledger.finish(
   // A caller who passes a reading of the clock from before the visit mustn't shorten the rest.
   end = max(ended, visit.started + took)
   edit host = @hosts[visit_id.host]
-  backoff = host.note_outcome(outcome, visit.is_forgotten, @policy)
+  Verdict { failures, is_down, backoff } = outcome.verdict(host.failures, @policy)
+  host.failures = failures
+  host.is_down = is_down
   host.activity =
     :resting(Rest { from: end, length: max(@policy.rest_after(took, pause), backoff) })
   @open_visits -= 1

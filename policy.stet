@@ -54,7 +54,11 @@ pub proof fn backoff_doubles(policy: Policy, failures: Int) {
     == min(policy.backoff_after(failures - 1) * 2, policy.max_backoff)
 }
 
-// Returns whether this many failures in a row are enough to take a host down.
-pub fn Policy.is_down_after(self, failures: Int) -> Bool {
+// Returns whether this many failures in a row are enough to take a host down, unless it's spared.
+internal fn Policy.reaches_failure_limit(self, failures: Int) -> Bool {
   @down_after is some(limit) and failures >= limit
 }
+
+// Returns whether this many failures in a row have reached `down_after`. To learn whether a host is
+// down, ask `Frontier.is_down`. This older name is only kept for the programs that call it.
+pub fn Policy.is_down_after(self, failures: Int) -> Bool { @reaches_failure_limit(failures) }

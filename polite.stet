@@ -9,13 +9,15 @@ part terms
 
 import ./backlog { Attempt, Backlog, Entry }
 import ./lane { Offer, Rank }
-import ./ledger { Host, Ledger, Machine, Outcome, VisitId }
+import ./ledger { Host, Ledger, Machine, VisitId }
+import ./outcome { Outcome }
 import ./policy
 import ./schedule { Schedule }
 
 pub type Policy = policy.Policy
 pub type MachineLimits = policy.MachineLimits
 pub type FinishError = ledger.FinishError
+pub type GiveUpReason = outcome.GiveUpReason
 
 // Identifies an open visit. Every frontier numbers its hosts and visits alike, so it's the host's
 // name and the time of the release that tell it from another frontier's ticket.
@@ -37,18 +39,6 @@ pub data Refused<Item: Owned> { reason: FinishError, item: Item }
 
 Refused<Item: Owned> is Shown {
   fn text(self) -> Text { "{@reason}" }
-}
-
-pub type GiveUpReason = out_of_tries | host_down | host_forgotten
-
-GiveUpReason is Shown {
-  fn text(self) -> Text {
-    match self {
-      :out_of_tries => "out of tries"
-      :host_down => "host down"
-      :host_forgotten => "host forgotten"
-    }
-  }
 }
 
 // An item that won't be tried again.
@@ -185,7 +175,11 @@ pub fn Frontier.add(edit self, host: Str, take item: Item, priority: Int = 0) {
   claim terminates
 
   id = @host_id(host)
-  @admit(id, item, priority, tries: 0)
+  if @ledger.is_down(id) {
+    @give_up(id, item, priority, tries: 0, reason: :host_down)
+  } else {
+    @enqueue(id, item, priority, tries: 0)
+  }
 }
 
 // Releases the best item that may be visited now, or else says what to wait for. A time that's
@@ -255,7 +249,10 @@ pub fn Frontier.finish(
   claim never panics
   claim terminates
 
-  _ = @close(ticket, ended, took, pause, :success)  // A success strands no item.
+  if not @knows_host_of(ticket) { fail :not_open }
+
+  close_visit(edit @schedule, edit @ledger, ticket.id, ended, took, pause, :success)
+  update_offer(edit @schedule, @ledger, ticket.id.host, @backlogs[ticket.id.host])
 }
 
 // Reports that a visit has failed, and hands its item back. The host backs off, and the item waits
@@ -324,24 +321,30 @@ pub fn Frontier.finish_failed(
   claim before too_many_items() { (old self).arrivals == Int.max_value() }
   claim terminates
 
-  host = ticket.id.host
-  is_forgotten = @ledger.has_forgotten_visit(host)
+  if not @knows_host_of(ticket) { fail Refused { reason: :not_open, item } }
 
-  // A retry may only show that one page is broken, so an untried item gets its chance first.
-  is_excused = @backlogs.get(host) is some(backlog)
-    and backlog.last_attempt.try_number > 1
-    and backlog.has_untried()
-  prove is_excused == is_spared
-  outcome: Outcome = if is_excused { :excused_failure } else { :failure }
-  stranded = @close(ticket, ended, took, pause, outcome) catch reason {
+  host = ticket.id.host
+  Attempt { priority, try_number } = @backlogs[host].last_attempt
+  outcome = Outcome.of_failure(
+    is_forgotten: @ledger.has_forgotten_visit(host),
+    try_number: try_number,
+    has_untried: @backlogs[host].has_untried(),
+  )
+
+  close_visit(edit @schedule, edit @ledger, ticket.id, ended, took, pause, outcome) catch reason {
     fail Refused { reason, item }
   }
 
-  Attempt { priority, try_number } = @backlogs[host].last_attempt
-  if is_forgotten {
-    @give_up(host, item, priority, try_number, :host_forgotten)
+  // No item waits for a host that's down. Those that did are given up after the one that failed.
+  is_down = @ledger.is_down(host)
+  stranded = if is_down { @backlogs[host].remove_all() } else { [] }
+  @size -= stranded.size
+  update_offer(edit @schedule, @ledger, host, @backlogs[host])
+
+  if outcome.reason_to_give_up(try_number, is_down, @ledger.policy) is some(reason) {
+    @give_up(host, item, priority, try_number, reason)
   } else {
-    @admit(host, item, priority, tries: try_number)
+    @enqueue(host, item, priority, try_number)
   }
 
   spec all = stranded
@@ -482,15 +485,15 @@ pub fn Frontier.open_visits(self) -> Int {
   @ledger.open_visits
 }
 
-// Makes an item wait behind its equals, or gives it up.
-fn Frontier.admit(edit self, host: Size, take item: Item, priority: Int, tries: Int) {
-  require host < @backlogs.size and tries >= 0
+// Returns whether this frontier numbers the ticket's host as the one that gave the ticket does.
+fn Frontier.knows_host_of(self, ticket: Ticket) -> Bool {
+  ticket.id.host < @host_names.size and @host_names.key_at(ticket.id.host) == ticket.host_name
+}
 
-  if tries >= @ledger.policy.max_tries {
-    return @give_up(host, item, priority, tries, :out_of_tries)
-  }
-
-  if @ledger.is_down(host) { return @give_up(host, item, priority, tries, :host_down) }
+// Makes an item wait behind its equals.
+fn Frontier.enqueue(edit self, host: Size, take item: Item, priority: Int, tries: Int) {
+  require host < @backlogs.size
+  proved require 0 <= tries < @ledger.policy.max_tries and not @ledger.is_down(host)
 
   @backlogs[host].push(Entry { rank: Rank.of(priority, @arrivals), item, tries })
   @arrivals = @arrivals.checked_add(1) else too_many_items()
@@ -547,45 +550,6 @@ fn Frontier.release(edit self, host: Size) -> Visit<Item> {
   Visit { host: host_name, item, priority, try_number, ticket: Ticket { host_name, id } }
 }
 
-// Closes a visit. If that leaves its host down, this removes and returns the host's waiting items,
-// best first.
-fn Frontier.close(
-  edit self,
-  ticket: Ticket,
-  ended: MonotonicTime,
-  took: Duration,
-  pause: Duration,
-  outcome: Outcome,
-) -> List<Entry<Item>> fails FinishError {
-  claim succeeds == ((old self).is_open(ticket) and took >= 0s)
-  claim (fails :not_open) == (not (old self).is_open(ticket))
-
-  host = ticket.id.host
-  if host >= @host_names.size or @host_names.key_at(host) != ticket.host_name { fail :not_open }
-
-  machines = @ledger.finish(ticket.id, ended, took, pause, outcome)
-  spec finished = self
-  for at, machine in machines {
-    invariant @schedule.has_offers_of(finished.schedule)
-      and @schedule.lanes.size == finished.schedule.lanes.size
-    invariant every id in 0..@schedule.lanes.size {
-      @schedule.opens_at(id)
-        == if machines[..at].has(id) {
-          @ledger.machine_ready_at(id)
-        } else {
-          finished.schedule.opens_at(id)
-        }
-    }
-
-    update_lane(edit @schedule, @ledger, machine)
-  }
-
-  stranded = if @ledger.is_down(host) { @backlogs[host].remove_all() } else { [] }
-  @size -= stranded.size
-  update_offer(edit @schedule, @ledger, host, @backlogs[host])
-  stranded
-}
-
 fn Frontier.move_host(edit self, host: Size, machine: Size) {
   require host < @ledger.hosts.size and machine < @ledger.machines.size
 
@@ -600,8 +564,34 @@ fn Frontier.move_host(edit self, host: Size, machine: Size) {
   update_offer(edit @schedule, @ledger, host, @backlogs[host])
 }
 
-// These two bring the schedule up to date. They take the frontier's parts, since a whole frontier
-// can't be passed on while those disagree.
+// The next three keep the schedule up to date. They take the frontier's parts, since a whole
+// frontier can't be passed on while those disagree.
+
+// Closes a visit, and updates the lanes of its machines. Its host's offer is left to the caller.
+fn close_visit(
+  edit schedule: Schedule,
+  edit ledger: Ledger,
+  visit_id: VisitId,
+  ended: MonotonicTime,
+  took: Duration,
+  pause: Duration,
+  outcome: Outcome,
+) fails FinishError {
+  require schedule.lanes.size == ledger.machines.size
+
+  spec before = schedule
+  machines = ledger.finish(visit_id, ended, took, pause, outcome)
+  for at, machine in machines {
+    invariant schedule.has_offers_of(before) and schedule.lanes.size == before.lanes.size
+    invariant every id in 0..schedule.lanes.size {
+      schedule.opens_at(id)
+        == if machines[..at].has(id) { ledger.machine_ready_at(id) } else { before.opens_at(id) }
+    }
+
+    update_lane(edit schedule, ledger, machine)
+  }
+}
+
 fn update_offer<Item: Owned>(
   edit schedule: Schedule,
   ledger: Ledger,
