@@ -218,6 +218,26 @@ pub spec fn Ledger.has_started(self, before: Ledger, id: VisitId) -> Bool {
     and @has_used(before, [machine], id.started)
 }
 
+// Whether this host's visit has ended and left its machines, and the host rests for its ordinary
+// rest or this backoff, whichever is longer.
+pub spec fn Ledger.has_finished(
+  self,
+  before: Ledger,
+  id: Size,
+  ended: MonotonicTime,
+  took: Duration,
+  pause: Duration,
+  backoff: Duration,
+) -> Bool {
+  before.host(id).activity is :visiting(visit)
+    and @host(id).activity is :resting(rest)
+    and rest.from == max(ended, visit.started + took)
+    and rest.length == max(@policy.rest_after(took, pause), backoff)
+    and @has_changed_only(before, id, visit.machines)
+    and @has_used(before, visit.machines, rest.from)
+    and @has_freed(before, visit.machines)
+}
+
 // Whether only this host has moved, and its open or last visit now counts against this machine as
 // well as those that it did.
 pub spec fn Ledger.has_moved(self, before: Ledger, id: Size, machine: Size) -> Bool {
@@ -470,18 +490,12 @@ pub fn Ledger.finish(
       :forgotten_failure => @policy.first_backoff
     }
 
+    state = @hosts[visit_id.host]
     result == visit.machines
-      and @hosts[visit_id.host].activity is :resting(rest)
-      and rest.from == max(ended, visit.started + took)
-      and @hosts[visit_id.host].failures == failures
-      and @hosts[visit_id.host].is_down
-        == (outcome is :failure and @hosts[visit_id.host].has_reached_limit(@policy))
-      and rest.length == max(@policy.rest_after(took, pause), backoff)
-      and @has_used(old self, result, rest.from)
-      and @has_freed(old self, result)
+      and @has_finished(old self, visit_id.host, ended, took, pause, backoff)
+      and state.failures == failures
+      and state.is_down == (outcome is :failure and state.has_reached_limit(@policy))
   }
-
-  claim if succeeds { @has_changed_only(old self, visit_id.host, result) }
 
   visit = @open_visit(visit_id) else fail :not_open
   if took < 0s { fail :negative_duration }

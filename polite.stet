@@ -159,14 +159,15 @@ pub fn Frontier.new(policy: Policy = Policy {}) -> Frontier<Item> {
 // Adds an item for a host. Higher priorities go first, and equal ones go in the order added. If the
 // host is down, the item is given up at once.
 pub fn Frontier.add(edit self, host: Str, take item: Item, priority: Int = 0) {
+  spec entry = Entry { rank: Rank.of(priority, old @arrivals), item: old item, tries: 0 }
+
   claim @host_names.position(canonical(host)) is some(id)
-    and @has_admitted(
-      old self,
-      id,
-      Entry { rank: Rank.of(priority, old @arrivals), item: old item, tries: 0 },
-      is_forgotten: false,
-      stranded: [],
-    )
+    and if @ledger.host(id).is_down {
+      @has_given_up_alone(old self, id, entry, :host_down)
+    } else {
+      @has_queued(old self, id, entry)
+    }
+
   claim @held() == (old self).held() + 1
   claim @ledger.has_hosts_of(old @ledger, apart_from: none)
   claim @ledger.has_machines_of(old @ledger, apart_from: none)
@@ -227,22 +228,17 @@ pub fn Frontier.finish(
   took: Duration,
   pause: Duration = 0s,
 ) fails FinishError {
-  claim succeeds == ((old self).is_open(ticket) and took >= 0s)
-  claim (fails :not_open) == (not (old self).is_open(ticket))
-  claim if fails { identical(self, old self) } else { @is_spent(ticket) }
-  claim every other: Ticket {
-    other == ticket or @is_open(other) == (old self).is_open(other)
+  spec id = ticket.id.host
+  spec refusal = (old self).refusal_of(ticket, took)
+
+  claim succeeds == (refusal is none)
+  claim if fails reason { reason == refusal and identical(self, old self) }
+  claim if succeeds {
+    @has_closed(old self, ticket, ended, took, pause, backoff: 0s)
   }
 
-  claim if succeeds and (old @ledger).host(ticket.id.host).activity is :visiting(visit) {
-    @ledger.hosts[ticket.id.host].activity is :resting(rest)
-      and rest.from == max(ended, visit.started + took)
-      and rest.length == @ledger.policy.rest_after(took, pause)
-      and @ledger.hosts[ticket.id.host].failures == 0
-      and not @ledger.hosts[ticket.id.host].is_down
-      and @ledger.has_changed_only(old @ledger, ticket.id.host, visit.machines)
-      and @ledger.has_used(old @ledger, visit.machines, rest.from)
-      and @ledger.has_freed(old @ledger, visit.machines)
+  claim if succeeds {
+    @ledger.host(id).failures == 0 and not @ledger.host(id).is_down
   }
 
   claim if succeeds { @held() == (old self).held() - 1 }
@@ -266,57 +262,63 @@ pub fn Frontier.finish_failed(
   took: Duration,
   pause: Duration = 0s,
 ) fails Refused<Item> {
-  spec attempt = (old self).last_attempt(ticket.id.host)
-  spec was_forgotten = (old @ledger).host(ticket.id.host).has_forgotten_visit()
+  spec id = ticket.id.host
+  spec refusal = (old self).refusal_of(ticket, took)
+  spec attempt = (old self).last_attempt(id)
+  spec was_forgotten = (old @ledger).host(id).has_forgotten_visit()
+  spec is_spared = attempt.try_number > 1
+    and any entry in (old self).backlog(id) { entry.tries == 0 }
   spec retry = Entry {
     rank: Rank.of(attempt.priority, old @arrivals),
     item: old item,
     tries: attempt.try_number,
   }
 
-  claim succeeds == ((old self).is_open(ticket) and took >= 0s)
-  claim (fails Refused { reason: :not_open, .. }) == (not (old self).is_open(ticket))
-  claim if fails { identical(self, old self) } else { @is_spent(ticket) }
-  claim if fails Refused { item: returned, .. } { identical(returned, old item) }
-  claim every other: Ticket {
-    other == ticket or @is_open(other) == (old self).is_open(other)
+  spec is_out_of_tries = attempt.try_number >= (old @ledger).policy.max_tries
+  spec why = if was_forgotten {
+    GiveUpReason.host_forgotten
+  } else if is_out_of_tries {
+    GiveUpReason.out_of_tries
+  } else {
+    GiveUpReason.host_down
   }
 
-  claim if succeeds and (old @ledger).host(ticket.id.host).activity is :visiting(visit) {
-    failures = @ledger.hosts[ticket.id.host].failures
+  claim succeeds == (refusal is none)
+  claim if fails Refused { reason, item: returned } {
+    reason == refusal and identical(returned, old item) and identical(self, old self)
+  }
+
+  // The host backs off, and may go down.
+  claim if succeeds {
+    policy = @ledger.policy
+    state = @ledger.host(id)
     backoff = if was_forgotten {
-      @ledger.policy.first_backoff
+      policy.first_backoff
     } else {
-      @ledger.policy.backoff_after(failures)
+      policy.backoff_after(state.failures)
     }
 
-    @ledger.hosts[ticket.id.host].activity is :resting(rest)
-      and rest.from == max(ended, visit.started + took)
-      and rest.length == max(@ledger.policy.rest_after(took, pause), backoff)
-      and failures
-        == (if was_forgotten { 0 } else { (old @ledger).host(ticket.id.host).failures + 1 })
-      and @ledger.has_changed_only(old @ledger, ticket.id.host, visit.machines)
-      and @ledger.has_used(old @ledger, visit.machines, rest.from)
-      and @ledger.has_freed(old @ledger, visit.machines)
+    @has_closed(old self, ticket, ended, took, pause, backoff)
+      and state.failures == (if was_forgotten { 0 } else { (old @ledger).host(id).failures + 1 })
+      and state.is_down == (state.has_reached_limit(policy) and not is_spared)
   }
 
-  spec is_spared = attempt.try_number > 1
-    and any entry in (old self).backlog(ticket.id.host) { entry.tries == 0 }
+  // The item waits again or is given up, and a host that's down loses its other items too.
   claim if succeeds {
-    @ledger.host(ticket.id.host).is_down
-      == (@ledger.host(ticket.id.host).has_reached_limit(@ledger.policy) and not is_spared)
-  }
-
-  claim if succeeds {
-    any lost: List<Entry<Item>> {
-      @has_admitted(old self, ticket.id.host, retry, was_forgotten, stranded: lost)
+    if @ledger.host(id).is_down {
+      any stranded: List<Entry<Item>> {
+        @has_given_up_with_backlog(old self, id, retry, why, stranded)
+      }
+    } else if was_forgotten or is_out_of_tries {
+      @has_given_up_alone(old self, id, retry, why)
+    } else {
+      @has_queued(old self, id, retry)
     }
   }
 
-  claim if succeeds {
-    @has_lost_only_waiting(old self, ticket.id.host, apart_from: old item)
-  }
-
+  // This follows from the claim above, but the prover can't derive it where it's needed, which is
+  // in `gone_item_stays_gone` in proved.stet.
+  claim if succeeds { @has_lost_only_waiting(old self, id, apart_from: old item) }
   claim never panics except [too_many_items]
   claim before too_many_items() { (old self).arrivals == Int.max_value() }
   claim terminates
@@ -349,8 +351,8 @@ pub fn Frontier.finish_failed(
 
   spec all = stranded
   @give_up_stranded(host, stranded)
-  prove @has_admitted(old self, host, retry, was_forgotten, stranded: all)
-  proof stranded_items_were_waiting(self, old self, host, retry, was_forgotten, all)
+  prove if is_down { @has_given_up_with_backlog(old self, host, retry, why, all) }
+  proof stranded_items_were_waiting(self, old self, host, retry, why, all)
 }
 
 // Returns whether a failure has taken a host down, and it hasn't been revived or forgotten since.
@@ -578,6 +580,9 @@ fn close_visit(
   outcome: Outcome,
 ) fails FinishError {
   require schedule.lanes.size == ledger.machines.size
+
+  claim succeeds == ((old ledger).open_visit(visit_id) is not none and took >= 0s)
+  claim (fails :not_open) == ((old ledger).open_visit(visit_id) is none)
 
   spec before = schedule
   machines = ledger.finish(visit_id, ended, took, pause, outcome)

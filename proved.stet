@@ -1,7 +1,9 @@
 // The harms that must never happen, as a caller would see them. Each function makes real calls on
 // any frontier. This file is only here for its proofs, and the package's users can't import it.
 
-import ./polite { Frontier, MachineLimits, Next, Ticket, Visit, is_same_name }
+import ./polite {
+  Frontier, MachineLimits, Next, Ticket, Visit, id_finds_earlier_items, is_same_name,
+}
 
 // It's of a failure if it hands an item back.
 pub data Report {
@@ -206,7 +208,10 @@ pub fn gone_item_stays_gone(
   claim if is_gone and frontier.has_lost(host, item) { (old frontier).has_lost(host, item) }
   claim if is_gone and result is some(visit) { not (visit.is_to(host) and visit.item == item) }
 
-  make(edit frontier, call)
+  spec before = frontier
+  visit = make(edit frontier, call)
+  proof id_finds_earlier_items(frontier, before, host, item)
+  visit
 }
 
 // Nor does an item come back that was being visited when its host was forgotten. Whatever happens

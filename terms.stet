@@ -46,6 +46,10 @@ spec fn Frontier.backlog(self, host: Int) -> [Entry<Item>] {
   if @backlogs.get(host) is some(backlog) { backlog.items() } else { [] }
 }
 
+spec fn Frontier.waiting_count(self, host: Int, item: Item) -> Int {
+  @backlog(host).count(entry => identical(entry.item, item))
+}
+
 spec fn Frontier.last_attempt(self, host: Int) -> Attempt {
   @backlogs.get(host)?.last_attempt else Attempt { priority: 0, try_number: 0 }
 }
@@ -97,43 +101,79 @@ spec fn Frontier.has_released(self, before: Frontier<Item>, visit: Visit<Item>) 
     and @ledger.has_started(before.ledger, visit.ticket.id)
 }
 
-// Whether this item now waits, if it isn't forgotten, has a try left and its host is up, and has
-// otherwise been given up. If the host is down, its waiting items are `stranded`, and have
-// followed. No other has moved.
-spec fn Frontier.has_admitted(
+// Whether this item has joined its host's backlog, and no other has moved.
+spec fn Frontier.has_queued(self, before: Frontier<Item>, id: Size, entry: Entry<Item>) -> Bool {
+  // This is stated so that `gone_item_stays_gone` in proved.stet needn't derive it.
+  claim if result {
+    every item: Item {
+      identical(item, entry.item) or @waiting_count(id, item) == before.waiting_count(id, item)
+    }
+  }
+
+  is_permutation(@backlog(id), before.backlog(id) + [entry])
+    and @has_backlogs_of(before, apart_from: id)
+    and identical(@given_up, before.given_up)
+    and @arrivals == before.arrivals + 1
+}
+
+// Whether this item has been given up, and no other has moved.
+spec fn Frontier.has_given_up_alone(
   self,
   before: Frontier<Item>,
   id: Size,
   entry: Entry<Item>,
-  is_forgotten: Bool,
+  reason: GiveUpReason,
+) -> Bool {
+  first = before.given_up.size
+  @given_up.size == first + 1
+    and identical(@given_up[..first], before.given_up)
+    and @has_given_up(first, id, entry, reason)
+    and @has_backlogs_of(before, apart_from: none)
+    and @arrivals == before.arrivals
+}
+
+// Whether this item has been given up, and then the `stranded` ones, which are all of its host's
+// waiting items, best first. No other has moved.
+spec fn Frontier.has_given_up_with_backlog(
+  self,
+  before: Frontier<Item>,
+  id: Size,
+  entry: Entry<Item>,
+  reason: GiveUpReason,
   stranded: [Entry<Item>],
 ) -> Bool {
-  if not @has_backlogs_of(before, apart_from: id) { return false }
-  is_down = @ledger.host(id).is_down
-  is_out_of_tries = entry.tries >= @ledger.policy.max_tries
-  if not is_forgotten and not is_down and not is_out_of_tries {
-    return is_permutation(@backlog(id), before.backlog(id) + [entry])
-      and identical(@given_up, before.given_up)
-      and @arrivals == before.arrivals + 1
-  }
-
-  reason: GiveUpReason = if is_forgotten {
-    :host_forgotten
-  } else if is_out_of_tries {
-    :out_of_tries
-  } else {
-    :host_down
-  }
-
   first = before.given_up.size
   @given_up.size == first + 1 + stranded.size
     and identical(@given_up[..first], before.given_up)
     and @has_given_up(first, id, entry, reason)
     and (every at, other in stranded { @has_given_up(first + 1 + at, id, other, :host_down) })
-    and is_permutation(stranded, if is_down { before.backlog(id) } else { [] })
+    and is_permutation(stranded, before.backlog(id))
     and is_best_first(stranded)
-    and identical(@backlog(id), if is_down { [] } else { before.backlog(id) })
+    and @backlog(id).size == 0
+    and @has_backlogs_of(before, apart_from: id)
     and @arrivals == before.arrivals
+}
+
+// Why a report has to be refused, or none if it has to be accepted.
+spec fn Frontier.refusal_of(self, ticket: Ticket, took: Duration) -> FinishError? {
+  if not @is_open(ticket) { return :not_open }
+  if took < 0s { :negative_duration } else { none }
+}
+
+// Whether just this ticket's visit has closed, whatever its outcome. Its host rests for its
+// ordinary rest or this backoff, whichever is longer.
+spec fn Frontier.has_closed(
+  self,
+  before: Frontier<Item>,
+  ticket: Ticket,
+  ended: MonotonicTime,
+  took: Duration,
+  pause: Duration,
+  backoff: Duration,
+) -> Bool {
+  @is_spent(ticket)
+    and (every other: Ticket { other == ticket or @is_open(other) == before.is_open(other) })
+    and @ledger.has_finished(before.ledger, ticket.id.host, ended, took, pause, backoff)
 }
 
 // Whether each item that has been given up since, apart from one, was waiting for this host.
@@ -290,7 +330,7 @@ internal spec fn Frontier.is_same_elsewhere(self, other: Frontier<Item>, ticket:
 
 internal spec fn Frontier.has_waiting(self, host: Str, item: Item) -> Bool {
   id = @host_names.position(canonical(host)) else return false
-  @backlog(id).count(entry => identical(entry.item, item)) > 0
+  @waiting_count(id, item) > 0
 }
 
 // Whether this host's item has been given up, and not yet collected.
@@ -375,16 +415,31 @@ proof fn best_front_is_best<Item: Owned>(frontier: Frontier<Item>, host: Size, n
   claim frontier.is_best(host, now)
 }
 
-// A failure gives up no item but the one handed back and those that were waiting for its host.
+// A host that goes down gives up no item but the one handed back and those that were waiting.
 proof fn stranded_items_were_waiting<Item: Owned>(
   after: Frontier<Item>,
   before: Frontier<Item>,
   id: Size,
   entry: Entry<Item>,
-  is_forgotten: Bool,
+  reason: GiveUpReason,
   stranded: [Entry<Item>],
 ) {
-  require after.has_admitted(before, id, entry, is_forgotten, stranded)
+  claim if after.has_given_up_with_backlog(before, id, entry, reason, stranded) {
+    after.has_lost_only_waiting(before, id, apart_from: entry.item)
+  }
+}
 
-  claim after.has_lost_only_waiting(before, id, apart_from: entry.item)
+// A host's items can be counted by its id even in an earlier frontier that hadn't heard its name,
+// since no other host had that id.
+internal proof fn id_finds_earlier_items<Item: Owned>(
+  after: Frontier<Item>,
+  before: Frontier<Item>,
+  host: Str,
+  item: Item,
+) {
+  require after.keeps_names_of(before)
+
+  claim if after.host_names.position(canonical(host)) is some(id) {
+    before.has_waiting(host, item) == (before.waiting_count(id, item) > 0)
+  }
 }
