@@ -5,7 +5,7 @@
 
 pub module
 
-part terms
+part terms/state, terms/calls, terms/harms, terms/lemmas
 
 import ./backlog { Attempt, Backlog, Entry }
 import ./lane { Offer, Rank }
