@@ -260,7 +260,7 @@ pub spec fn Ledger.has_moved(self, before: Ledger, id: Size, machine: Size) -> B
 // Whether this host has a new one's settings and no failures, and its open or last visit counts
 // against just the real machines that it did. An open one is marked as forgotten. No other host and
 // no real machine has changed.
-pub spec fn Ledger.has_forgotten(self, before: Ledger, id: Size) -> Bool {
+pub spec fn Ledger.has_reset_host(self, before: Ledger, id: Size) -> Bool {
   host = @host(id)
   host.machine == unknown_machine
     and host.crawl_delay == 0s
@@ -376,7 +376,7 @@ pub fn Ledger.revive(edit self, host: Size) {
 // server doesn't forget those.
 pub fn Ledger.forget(edit self, host: Size) {
   require host < @hosts.size
-  claim @has_forgotten(old self, host)
+  claim @has_reset_host(old self, host)
 
   @set_machine(host, unknown_machine)
   @set_crawl_delay(host, 0s)

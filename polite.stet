@@ -318,7 +318,10 @@ pub fn Frontier.finish_failed(
 
   // This follows from the claim above, but the prover can't derive it where it's needed, which is
   // in `gone_item_stays_gone` in proved.stet.
-  claim if succeeds { @has_lost_only_waiting(old self, id, apart_from: old item) }
+  claim if succeeds {
+    @given_up_came_from_backlog(old self, id, apart_from: old item)
+  }
+
   claim never panics except [too_many_items]
   claim before too_many_items() { (old self).arrivals == Int.max_value() }
   claim terminates
@@ -398,7 +401,7 @@ pub fn Frontier.forget(edit self, host: Str) -> List<Forgotten<Item>> {
   }
 
   claim if named is some(id) {
-    @backlog(id).size == 0 and @ledger.has_forgotten(old @ledger, id)
+    @backlog(id).size == 0 and @ledger.has_reset_host(old @ledger, id)
   }
 
   claim @has_backlogs_of(old self, apart_from: named)
@@ -525,7 +528,7 @@ fn Frontier.give_up_stranded(edit self, host: Size, take stranded: List<Entry<It
 
   claim identical(self, Frontier { ..old self, given_up: @given_up })
   claim @given_up.size == first + all.size and identical(@given_up[..first], old @given_up)
-  claim every at, entry in all { @has_given_up(first + at, host, entry, :host_down) }
+  claim every at, entry in all { @is_listed_at(first + at, host, entry, :host_down) }
 
   for at, entry in take stranded {
     invariant @given_up.size == first + at and identical(@given_up[..first], old @given_up)

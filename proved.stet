@@ -189,7 +189,7 @@ spec fn Call.brings_in(self, item: Int) -> Bool {
 // Forgetting a host leaves none of its items waiting, and gives none up.
 pub fn forgotten_item_is_gone(edit frontier: Frontier<Int>, host: Str, item: Int) {
   claim not frontier.has_waiting(host, item)
-  claim frontier.has_lost(host, item) == (old frontier).has_lost(host, item)
+  claim frontier.awaits_collection(host, item) == (old frontier).awaits_collection(host, item)
 
   _ = frontier.forget(host)
 }
@@ -205,7 +205,10 @@ pub fn gone_item_stays_gone(
   spec is_gone = not (old frontier).has_waiting(host, item) and not call.brings_in(item)
 
   claim if is_gone { not frontier.has_waiting(host, item) }
-  claim if is_gone and frontier.has_lost(host, item) { (old frontier).has_lost(host, item) }
+  claim if is_gone and frontier.awaits_collection(host, item) {
+    (old frontier).awaits_collection(host, item)
+  }
+
   claim if is_gone and result is some(visit) { not (visit.is_to(host) and visit.item == item) }
 
   spec before = frontier
@@ -230,7 +233,7 @@ pub fn forgotten_visit_leaves_a_fresh_host(
   _ = frontier.forget(host)
   for call in calls {
     invariant if was_open {
-      frontier.is_open(report.ticket) and frontier.is_forgotten(report.ticket)
+      frontier.is_open(report.ticket) and frontier.has_forgotten_visit(report.ticket)
     }
 
     if call is :finish(other) and other.ticket == report.ticket { continue }

@@ -111,7 +111,7 @@ spec fn Frontier.has_given_up_alone(
   first = before.given_up.size
   @given_up.size == first + 1
     and identical(@given_up[..first], before.given_up)
-    and @has_given_up(first, id, entry, reason)
+    and @is_listed_at(first, id, entry, reason)
     and @has_backlogs_of(before, apart_from: none)
     and @arrivals == before.arrivals
 }
@@ -129,8 +129,8 @@ spec fn Frontier.has_given_up_with_backlog(
   first = before.given_up.size
   @given_up.size == first + 1 + stranded.size
     and identical(@given_up[..first], before.given_up)
-    and @has_given_up(first, id, entry, reason)
-    and (every at, other in stranded { @has_given_up(first + 1 + at, id, other, :host_down) })
+    and @is_listed_at(first, id, entry, reason)
+    and (every at, other in stranded { @is_listed_at(first + 1 + at, id, other, :host_down) })
     and is_permutation(stranded, before.backlog(id))
     and is_best_first(stranded)
     and @backlog(id).size == 0
@@ -139,7 +139,7 @@ spec fn Frontier.has_given_up_with_backlog(
 }
 
 // Whether this host's item is at this position among those that have been given up.
-spec fn Frontier.has_given_up(
+spec fn Frontier.is_listed_at(
   self,
   at: Int,
   id: Size,
@@ -156,7 +156,7 @@ spec fn Frontier.has_given_up(
 }
 
 // Whether each item that has been given up since, apart from one, was waiting for this host.
-spec fn Frontier.has_lost_only_waiting(
+spec fn Frontier.given_up_came_from_backlog(
   self,
   before: Frontier<Item>,
   id: Size,

@@ -17,7 +17,7 @@ internal spec fn Frontier.has_waiting(self, host: Str, item: Item) -> Bool {
 }
 
 // Whether this host's item has been given up, and not yet collected.
-internal spec fn Frontier.has_lost(self, host: Str, item: Item) -> Bool {
+internal spec fn Frontier.awaits_collection(self, host: Str, item: Item) -> Bool {
   any lost in @given_up { lost.host == canonical(host) and identical(lost.item, item) }
 }
 
@@ -85,7 +85,7 @@ internal spec fn Frontier.is_visiting(self, host: Str, ticket: Ticket) -> Bool {
 }
 
 // Whether the host that a ticket names was forgotten during its open visit.
-internal spec fn Frontier.is_forgotten(self, ticket: Ticket) -> Bool {
+internal spec fn Frontier.has_forgotten_visit(self, ticket: Ticket) -> Bool {
   @ledger.host(ticket.id.host).has_forgotten_visit()
 }
 

@@ -33,7 +33,7 @@ proof fn stranded_items_were_waiting<Item: Owned>(
   stranded: [Entry<Item>],
 ) {
   claim if after.has_given_up_with_backlog(before, id, entry, reason, stranded) {
-    after.has_lost_only_waiting(before, id, apart_from: entry.item)
+    after.given_up_came_from_backlog(before, id, apart_from: entry.item)
   }
 }
 
