@@ -336,6 +336,7 @@ pub fn Frontier.finish_failed(
     has_untried: @backlogs[host].has_untried(),
   )
 
+  prove (outcome is :spared_failure) == (is_spared and not was_forgotten)
   close_visit(edit @schedule, edit @ledger, ticket.id, ended, took, pause, outcome) catch reason {
     fail Refused { reason, item }
   }

@@ -87,7 +87,11 @@ spec fn Frontier.has_closed(
 
 // Whether this item has joined its host's backlog, and no other has moved.
 spec fn Frontier.has_queued(self, before: Frontier<Item>, id: Size, entry: Entry<Item>) -> Bool {
-  // This is stated so that `gone_item_stays_gone` in proved.stet needn't derive it.
+  // These follow from the permutation, and are stated so that proved.stet needn't derive them.
+  claim if result {
+    any waiting in @backlog(id) { identical(waiting, entry) }
+  }
+
   claim if result {
     every item: Item {
       identical(item, entry.item) or @waiting_count(id, item) == before.waiting_count(id, item)
